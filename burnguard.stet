@@ -1,10 +1,16 @@
 // Tallies how long each pixel of a screen has glowed, and shifts and dims the screen's fixed
 // graphics to spread the wear.
+//
+// A Guard holds a copy of what's on the display. Its caller shows that, and tells it how many
+// frames have passed and when a customer comes and goes.
 
 pub module
 
 import ./src/geometry
+import ./src/layout { Layout }
+import ./src/ledger { Ledger }
 import ./src/picture
+import ./src/sprite { paint }
 
 pub type Pixels = geometry.Pixels
 pub type Point = geometry.Point
@@ -12,3 +18,111 @@ pub type Rect = geometry.Rect
 pub type Color = picture.Color
 pub type Picture = picture.Picture
 pub type WrongByteCount = picture.WrongByteCount
+pub type Sprite = sprite.Sprite
+pub type Percent = layout.Percent
+pub type Place = layout.Place
+pub type LayoutError = layout.LayoutError
+pub type Frames = ledger.Frames
+pub type Wear = ledger.Wear
+pub type TooManyFrames = ledger.TooManyFrames
+
+// One of the welcome screen's graphics, and how far it may move or dim.
+pub data Element {
+  sprite: Sprite,
+  // Where its top left corner starts.
+  at: Point,
+  // The whole sprite stays inside this, and on the screen. Elements may share an area.
+  area: Rect,
+  min_brightness: Percent = 100,
+}
+
+fn Element.first_place(self) -> Place {
+  bounds = @sprite.bounds_at(@at)
+  Place { bounds, brightness: 100, area: @area, min_brightness: @min_brightness }
+}
+
+pub type Guard {
+  background: Picture,
+  sprites: List<Sprite>,
+  layout: Layout,
+  ledger: Ledger,
+  pub readonly is_in_session: Bool = false,
+}
+  // Nothing moves or dims while a customer is using the screen.
+  claim every method {
+    if old @is_in_session { @places() == (old self).places() }
+  }
+
+// Draws the welcome screen, which is the size of its background, with every element fully lit.
+pub fn Guard.new(take background: Picture, elements: [Element]) -> Guard fails LayoutError {
+  places = elements.map(element => element.first_place())
+  var guard = Guard {
+    layout: Layout.new(background.bounds(), places),
+    sprites: elements.map(element => element.sprite),
+    ledger: Ledger.new(background),
+    background,
+  }
+
+  guard.redraw(guard.background.bounds())
+  guard
+}
+
+// What the display should be showing. This is the picture whose frames are counted.
+pub fn Guard.screen(self) -> read Picture { @ledger.screen }
+
+// Each element's position and brightness, in the order in which the elements were given.
+pub fn Guard.places(self) -> [Place] { @layout.places }
+
+// How many frames have been counted.
+pub fn Guard.frames(self) -> Frames { @ledger.frames }
+
+// For each of a pixel's channels, the sum over all frames of its level squared. Returns none for a
+// pixel that's off the screen.
+pub fn Guard.wear_at(self, x: Int, y: Int) -> Wear? { @ledger.wear_at(x, y) }
+
+// Counts more frames of what's on the screen now, in constant time. Count the frames that have
+// passed before any call that changes the screen.
+pub fn Guard.advance(edit self, frames: Frames) fails TooManyFrames { @ledger.advance(frames) }
+
+// Hands the screen to the caller, for a customer or to blank it. The elements hold still until
+// `end_session`. Sessions don't nest, so it's safe to call this at every touch.
+pub fn Guard.begin_session(edit self) {
+  claim @is_in_session and @places() == (old self).places()
+
+  @is_in_session = true
+}
+
+pub type DrawError = no_session | off_screen
+
+pub DrawError is Shown {
+  fn text(self) -> Text {
+    match self {
+      :no_session => "drawing over the welcome screen needs a session"
+      :off_screen => "the picture isn't wholly on the screen"
+    }
+  }
+}
+
+// Puts the caller's own picture on the screen, such as a keypad, so that its wear is counted too.
+pub fn Guard.draw(edit self, content: Picture, at: Point) fails DrawError {
+  // Outside a session, an element could be redrawn over it at any time.
+  if not @is_in_session { fail :no_session }
+  if not @layout.screen.contains(content.bounds().moved_to(at)) { fail :off_screen }
+  @ledger.draw(content, at)
+}
+
+// Brings back the welcome screen, just as it was.
+pub fn Guard.end_session(edit self) {
+  claim not @is_in_session
+
+  if not @is_in_session { return }
+  @is_in_session = false
+  @redraw(@layout.screen)
+}
+
+// The part is composed aside, so that the ledger only sees the pixels that end up different.
+fn Guard.redraw(edit self, part: Rect) {
+  var canvas = @background.cropped(part)
+  for index, place in @layout.places { paint(edit canvas, part, @sprites[index], place) }
+  @ledger.draw(canvas, part.corner())
+}
