@@ -3,6 +3,7 @@
 import random { Rng }
 import ./geometry { Pixels, Point, Rect }
 import ./picture { Color, Picture }
+import ./sprite { Sprite }
 
 pub fn rect(x: Pixels, y: Pixels, width: Pixels, height: Pixels) -> Rect {
   Rect { x, y, width, height }
@@ -28,4 +29,18 @@ pub fn count_each_frame(edit totals: [Int], levels: [u8], frames: Int) {
   for _ in 0..frames {
     for at, level in levels { totals[at] += Int(level) * Int(level) }
   }
+}
+
+// A mix of clear, solid and partly clear pixels.
+pub fn random_sprite(edit rng: Rng, width: Pixels, height: Pixels) -> Sprite {
+  var bytes = rng.bytes(width * height * 4)
+  for at in 3..bytes.size by 4 { bytes[at] = [0, 255, bytes[at]][rng.below(3)] }
+  Sprite.from_rgba(width, height, bytes)
+}
+
+// The plain way to work out a subpixel of a dimmed sprite, over a background.
+pub fn plain_level(level: u8, brightness: Int, opacity: u8, behind: u8) -> u8 {
+  share = F64(opacity) / 255.0
+  lit = (F64(Int(level) * brightness) / 100.0).ceil()
+  u8((lit * share + F64(behind) * (1.0 - share)).round().to_int() else panic("it's finite"))
 }
