@@ -10,6 +10,7 @@ import ./src/geometry
 import ./src/layout { Layout }
 import ./src/ledger { Ledger }
 import ./src/picture
+import ./src/shifting { best_corner }
 import ./src/sprite { paint }
 
 pub type Pixels = geometry.Pixels
@@ -39,6 +40,12 @@ pub data Element {
 fn Element.first_place(self) -> Place {
   bounds = @sprite.bounds_at(@at)
   Place { bounds, brightness: 100, area: @area, min_brightness: @min_brightness }
+}
+
+// How much one call of `rebalance` may do.
+pub data Policy {
+  // The farthest that an element moves on each axis. The work grows with the square of this.
+  max_shift: Pixels = 2,
 }
 
 pub type Guard {
@@ -83,6 +90,27 @@ pub fn Guard.wear_at(self, x: Int, y: Int) -> Wear? { @ledger.wear_at(x, y) }
 // Counts more frames of what's on the screen now, in constant time. Count the frames that have
 // passed before any call that changes the screen.
 pub fn Guard.advance(edit self, frames: Frames) fails TooManyFrames { @ledger.advance(frames) }
+
+// Moves each element to the nearby position that spreads the wear best, and returns the parts of
+// the screen that it redrew. During a session it does nothing.
+pub fn Guard.rebalance(edit self, policy: Policy = Policy {}) -> List<Rect> {
+  claim if old @is_in_session { result.is_empty() and identical(self, old self) }
+
+  if @is_in_session { return [] }
+
+  var parts = List<Rect>()
+  for index in 0..@sprites.size {
+    before = @layout.places[index]
+    corner = best_corner(@layout, index, @sprites[index], @background, @ledger, policy.max_shift)
+    @layout.move(index, corner)
+
+    after = @layout.places[index]
+    if after != before { parts.push(before.bounds.union(after.bounds)) }
+  }
+
+  for part in parts { @redraw(part) }
+  parts
+}
 
 // Hands the screen to the caller, for a customer or to blank it. The elements hold still until
 // `end_session`. Sessions don't nest, so it's safe to call this at every touch.

@@ -42,3 +42,57 @@ test "a picture is refused outside a session, or if it doesn't fit" {
   expect guard.draw(keypad, point(3, 0)) fails :off_screen
   expect guard.screen() == lone_dot().screen()
 }
+
+test "an element stays where it is until somewhere else is better" {
+  var guard = lone_dot()
+  expect guard.rebalance().is_empty()
+  guard.advance(1)
+  expect guard.rebalance(Policy { max_shift: 0 }).is_empty()
+  expect guard.rebalance() == [rect(2, 1, 1, 2)]
+  expect guard.screen().color_at(2, 1) == gray(255) and guard.screen().color_at(2, 2) == gray(0)
+}
+
+test "a move waits for the customer to leave" {
+  var guard = lone_dot()
+  guard.begin_session()
+  guard.advance(1_000_000)
+  expect guard.rebalance().is_empty() and guard.screen() == lone_dot().screen()
+  guard.end_session()
+  expect guard.places() == lone_dot().places()
+  expect guard.rebalance().size == 1
+}
+
+test "a light dot on black, or a dark one on white, wears the screen perfectly evenly" {
+  (level, behind, white_frames) = each((u8(255), u8(0), 4), (u8(0), u8(255), 96))
+  dot = block(rect(2, 2, 1, 1), rect(0, 0, 5, 5), level)
+  var guard = Guard.new(Picture.filled(5, 5, gray(behind)), [dot])
+  for _ in 0..100 {
+    guard.advance(1)
+    _ = guard.rebalance(Policy { max_shift: 65_535 })
+  }
+
+  for at in 0..25 {
+    expect guard.wear_at(at % 5, at / 5)?.red == white_frames * 65_025
+  }
+}
+
+test "a blue element avoids blue wear, and not red" {
+  blue = Sprite.from_rgba(1, 1, [0, 0, 255, 255])
+  dot = Element { sprite: blue, at: point(1, 0), area: rect(0, 0, 3, 1) }
+  var guard = Guard.new(Picture.filled(3, 1, gray(0)), [dot])
+  guard.begin_session()
+  guard.draw(Picture.from_rgb(3, 1, [0, 0, 9, 0, 0, 99, 255, 0, 0]), point(0, 0))
+  guard.advance(1)
+  guard.end_session()
+  _ = guard.rebalance()
+  expect guard.places()[0].bounds.x == 2
+}
+
+test "of two elements that want the same gap, only one gets it" {
+  row = rect(0, 0, 3, 1)
+  dots = [block(rect(0, 0, 1, 1), row), block(rect(2, 0, 1, 1), row)]
+  var guard = Guard.new(Picture.filled(3, 1, gray(0)), dots)
+  guard.advance(1)
+  _ = guard.rebalance()
+  expect guard.places().map(place => place.bounds.x) == [1, 2]
+}

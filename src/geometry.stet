@@ -62,3 +62,12 @@ pub fn Rect.grown(self, margin: Pixels, limit: Rect) -> Rect {
   bottom = min(@bottom() + margin, limit.bottom())
   Rect { x, y, width: right - x, height: bottom - y }
 }
+
+// The smallest rectangle that contains both.
+pub fn Rect.union(self, other: Rect) -> Rect {
+  claim result.contains(self) and result.contains(other)
+
+  x = min(@x, other.x)
+  y = min(@y, other.y)
+  Rect { x, y, width: max(@right(), other.right()) - x, height: max(@bottom(), other.bottom()) - y }
+}
