@@ -6,6 +6,7 @@
 
 pub module
 
+import ./src/dimming { next_brightness, wear_lead }
 import ./src/geometry
 import ./src/layout { Layout }
 import ./src/ledger { Ledger }
@@ -46,6 +47,11 @@ fn Element.first_place(self) -> Place {
 pub data Policy {
   // The farthest that an element moves on each axis. The work grows with the square of this.
   max_shift: Pixels = 2,
+  // The most that an element's brightness changes.
+  max_dim_step: Percent = 1,
+  // An element is dimmed all the way once its pixels have worn this many frames of white more than
+  // those around its area, and in proportion before that. The default is 500 hours at 60 a second.
+  full_dim_lead: Frames = 500 * 3600 * 60,
 }
 
 pub type Guard {
@@ -91,8 +97,8 @@ pub fn Guard.wear_at(self, x: Int, y: Int) -> Wear? { @ledger.wear_at(x, y) }
 // passed before any call that changes the screen.
 pub fn Guard.advance(edit self, frames: Frames) fails TooManyFrames { @ledger.advance(frames) }
 
-// Moves each element to the nearby position that spreads the wear best, and returns the parts of
-// the screen that it redrew. During a session it does nothing.
+// Moves each element to the nearby position that spreads the wear best, and adjusts its brightness.
+// Returns the parts of the screen that it redrew. During a session it does nothing.
 pub fn Guard.rebalance(edit self, policy: Policy = Policy {}) -> List<Rect> {
   claim if old @is_in_session { result.is_empty() and identical(self, old self) }
 
@@ -102,7 +108,10 @@ pub fn Guard.rebalance(edit self, policy: Policy = Policy {}) -> List<Rect> {
   for index in 0..@sprites.size {
     before = @layout.places[index]
     corner = best_corner(@layout, index, @sprites[index], @background, @ledger, policy.max_shift)
+    lead = wear_lead(@ledger, @sprites[index], before)
+    brightness = next_brightness(before, lead, policy.full_dim_lead, policy.max_dim_step)
     @layout.move(index, corner)
+    @layout.set_brightness(index, brightness)
 
     after = @layout.places[index]
     if after != before { parts.push(before.bounds.union(after.bounds)) }

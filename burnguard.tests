@@ -96,3 +96,24 @@ test "of two elements that want the same gap, only one gets it" {
   _ = guard.rebalance()
   expect guard.places().map(place => place.bounds.x) == [1, 2]
 }
+
+test "an element dims a step at a time to its minimum, and brightens when the rest catch up" {
+  dot = Element { ..block(rect(2, 2, 1, 1), rect(2, 2, 1, 1)), min_brightness: 75 }
+  var guard = Guard.new(Picture.filled(5, 5, gray(0)), [dot])
+  policy = Policy { max_dim_step: 10, full_dim_lead: 100 }
+  guard.advance(100)
+  for brightness in [90, 80, 75, 75] {
+    _ = guard.rebalance(policy)
+    expect guard.places()[0].brightness == brightness
+  }
+
+  expect guard.screen().color_at(2, 2) == gray(192)
+
+  guard.begin_session()
+  guard.draw(Picture.filled(5, 5, gray(255)), point(0, 0))
+  guard.draw(Picture.filled(1, 1, gray(0)), point(2, 2))
+  guard.advance(100)
+  guard.end_session()
+  expect guard.rebalance(policy) == [rect(2, 2, 1, 1)]
+  expect guard.places()[0].brightness == 85
+}

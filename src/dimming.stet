@@ -1,0 +1,89 @@
+// Chooses how bright an element should be.
+//
+// A ghost is a difference in wear between an element's pixels and their surroundings. So an element
+// dims as its pixels get ahead of those around its area, and brightens if those catch up. One
+// that's darker than its surroundings stays lit, since dimming would only deepen its ghost.
+
+import arrays
+import ./geometry { Point, Rect }
+import ./layout { Percent, Place }
+import ./ledger { Frames, Ledger, full_glow, glow }
+import ./picture { channels }
+import ./sprite { Sprite, blended }
+
+// The brightness falls in a straight line, from 100 with no lead to the minimum at `full_dim_lead`.
+// Returns one step toward that.
+pub fn next_brightness(
+  place: Place,
+  lead: Frames,
+  full_dim_lead: Frames,
+  max_step: Percent,
+) -> Percent {
+  claim if place.brightness >= place.min_brightness { result >= place.min_brightness }
+  claim (result - place.brightness).abs() <= max_step
+  claim if lead == 0 { result >= place.brightness }
+
+  target = if lead == 0 {
+    100
+  } else if lead >= full_dim_lead {
+    place.min_brightness
+  } else {
+    100 - (100 - place.min_brightness) * lead / full_dim_lead
+  }
+
+  target.clamp(place.brightness - max_step, place.brightness + max_step)
+}
+
+// How far the subpixels under an element have worn ahead of its surroundings, in frames of white.
+// It's a mean, in which each subpixel counts as much as the undimmed sprite lights it.
+pub fn wear_lead(ledger: Ledger, sprite: Sprite, place: Place) -> Frames {
+  area = place.area.intersection(ledger.screen.bounds()) else return 0
+  around = mean_wear(ledger, surroundings(area, ledger.screen.bounds()))
+
+  bounds = place.bounds
+  var totals = List.filled(bounds.width * channels, 0), weighted_lead = i128(0), light = 0
+  for y in 0..bounds.height {
+    ledger.read_row(bounds.x, bounds.y + y, edit totals)
+    opacities = sprite.opacities.row(0, y, bounds.width)
+    for at, level in sprite.colors.row(0, y, bounds.width) {
+      weight = Int(glow(blended(level, opacities[at], 0)))
+      weighted_lead += i128(weight) * (totals[at] - around[at % channels])
+      light += weight
+    }
+  }
+
+  if weighted_lead <= 0 { 0 } else { Int(weighted_lead / light) / full_glow }
+}
+
+// The ring of pixels just outside an area, or the screen's edge if the area is the whole screen.
+fn surroundings(area: Rect, screen: Rect) -> List<Point> {
+  if area == screen { return edge(screen) }
+  edge(area.grown(1, screen)).filter(pixel => {
+    not area.contains(Rect { x: pixel.x, y: pixel.y, width: 1, height: 1 })
+  })
+}
+
+fn edge(rect: Rect) -> List<Point> {
+  var pixels = List<Point>()
+  for y in rect.y..rect.bottom() {
+    if y == rect.y or y == rect.bottom() - 1 or rect.width == 1 {
+      for x in rect.x..rect.right() { pixels.push(Point { x, y }) }
+    } else {
+      pixels.extend([Point { x: rect.x, y }, Point { x: rect.right() - 1, y }])
+    }
+  }
+
+  pixels
+}
+
+fn mean_wear(ledger: Ledger, pixels: [Point]) -> [Int; channels] {
+  require pixels.size > 0
+
+  var sums = [i128(0); channels], totals = [0; channels]
+  for pixel in pixels {
+    ledger.read_row(pixel.x, pixel.y, edit totals)
+    for channel, total in totals { sums[channel] += total }
+  }
+
+  arrays.map(sums, sum => Int(sum / pixels.size))
+}
