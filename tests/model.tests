@@ -1,0 +1,124 @@
+// Runs random kiosks through the public calls, beside a model that redraws the whole screen from
+// scratch and counts every frame.
+
+import burnguard { Element, Guard, Picture, Place, Policy, Rect }
+import random { Rng }
+import ../src/samples { count_each_frame, noise, plain_level, random_part, random_sprite, rect }
+
+// Neither is a whole number of tiles.
+const width = 70
+const height = 12
+
+type Step = wait | rebalance | wait_and_rebalance | touch | show_page | leave
+
+test "a kiosk keeps every rule, whatever happens to it" (seed: u32, steps: List<Step>) {
+  set_time_limit(120s)
+  var rng = random.new(seed)
+  background = noise(edit rng, width, height)
+  elements = crowded_elements(edit rng)
+  var guard = Guard.new(background, elements), has_customer = false
+  var shown = welcome_screen(background, elements, guard.places())
+  var counted = List.filled(shown.size, 0)
+  for step in steps {
+    before = copy guard.places()
+    if step is :wait | :wait_and_rebalance {
+      frames = rng.below(4)
+      guard.advance(frames)
+      count_each_frame(edit counted, shown, frames)
+    }
+
+    match step {
+      :wait => {}
+      :rebalance | :wait_and_rebalance => rebalance(edit guard, edit rng)
+      :touch => {
+        guard.begin_session()
+        has_customer = true
+      }
+      :show_page => if has_customer {
+        part = random_part(edit rng, background.bounds())
+        page = noise(edit rng, part.width, part.height)
+        guard.draw(page, part.corner())
+        for at, on_screen in subpixels(part) { shown[on_screen] = page.levels[at] }
+      }
+      :leave => {
+        guard.end_session()
+        has_customer = false
+      }
+    }
+
+    if has_customer {
+      expect guard.places() == before
+    } else {
+      shown = welcome_screen(background, elements, guard.places())
+    }
+
+    expect guard.screen().levels == shown
+  }
+
+  for at in 0..width * height {
+    wear = try guard.wear_at(at % width, at / width)
+    expect counted[at * 3..][..3] == [wear.red, wear.green, wear.blue]
+  }
+}
+
+// Close neighbors where four tiles meet, with areas that overlap and may hang off the screen.
+fn crowded_elements(edit rng: Rng) -> List<Element> {
+  [rect(52, 0, 8, 5), rect(60, 0, 10, 5), rect(52, 5, 8, 7), rect(60, 5, 10, 7)].map(cell => {
+    sprite = random_sprite(edit rng, rng.below(cell.width + 1), rng.below(cell.height + 1))
+    area = sprite.bounds_at(cell.corner()).grown(rng.below(9), rect(0, 0, 99, 99))
+    Element { sprite, at: cell.corner(), area, min_brightness: rng.below(101) }
+  })
+}
+
+// Checks that the call keeps to its policy, and reports every pixel that it changes.
+fn rebalance(edit guard: Guard, edit rng: Rng) {
+  policy = Policy {
+    max_shift: rng.below(4),
+    max_dim_step: rng.below(101),
+    full_dim_lead: rng.below(3),
+  }
+
+  before = copy guard.places()
+  var display = copy guard.screen().levels
+  for part in guard.rebalance(policy) {
+    for at in subpixels(part) { display[at] = guard.screen().levels[at] }
+  }
+
+  expect display == guard.screen().levels
+  for index, place in guard.places() {
+    expect (place.bounds.x - before[index].bounds.x).abs() <= policy.max_shift
+    expect (place.bounds.y - before[index].bounds.y).abs() <= policy.max_shift
+    expect (place.brightness - before[index].brightness).abs() <= policy.max_dim_step
+  }
+}
+
+// Checks each element against the limits that it was given, pixel by pixel, as it's drawn.
+fn welcome_screen(background: Picture, elements: [Element], places: [Place]) -> List<u8> {
+  var levels = copy background.levels, is_covered = List.filled(levels.size, false)
+  for index, element in elements {
+    Element { sprite, area, min_brightness, .. } = element
+    Place { bounds, brightness, .. } = places[index]
+    expect brightness >= min_brightness
+    expect bounds.width == sprite.colors.width and bounds.height == sprite.colors.height
+    for at, on_screen in subpixels(bounds) {
+      expect area.x <= on_screen / 3 % width < area.x + area.width
+      expect area.y <= on_screen / 3 / width < area.y + area.height
+      expect not is_covered[on_screen]
+      is_covered[on_screen] = true
+
+      opacity = sprite.opacities.levels[at]
+      levels[on_screen] =
+        plain_level(sprite.colors.levels[at], brightness, opacity, levels[on_screen])
+    }
+  }
+
+  levels
+}
+
+// Where each subpixel of a part is among the screen's levels.
+fn subpixels(part: Rect) -> List<Int> {
+  expect part.x + part.width <= width and part.y + part.height <= height
+  List.filled_by(part.width * part.height * 3, at => {
+    ((part.y + at / 3 / part.width) * width + part.x + at / 3 % part.width) * 3 + at % 3
+  })
+}
