@@ -8,6 +8,7 @@ pub module
 
 import ./src/dimming { next_brightness, wear_lead }
 import ./src/geometry
+import ./src/ghost { render_ghost }
 import ./src/layout { Layout }
 import ./src/ledger { Ledger }
 import ./src/picture
@@ -17,6 +18,7 @@ import ./src/sprite { paint }
 pub type Pixels = geometry.Pixels
 pub type Point = geometry.Point
 pub type Rect = geometry.Rect
+pub type Rgb<T> = picture.Rgb<T>
 pub type Color = picture.Color
 pub type Picture = picture.Picture
 pub type WrongByteCount = picture.WrongByteCount
@@ -27,6 +29,8 @@ pub type LayoutError = layout.LayoutError
 pub type Frames = ledger.Frames
 pub type Wear = ledger.Wear
 pub type TooManyFrames = ledger.TooManyFrames
+pub type HalfLife = ghost.HalfLife
+pub type Forecast = ghost.Forecast
 
 // One of the welcome screen's graphics, and how far it may move or dim.
 pub data Element {
@@ -92,6 +96,11 @@ pub fn Guard.frames(self) -> Frames { @ledger.frames }
 // For each of a pixel's channels, the sum over all frames of its level squared. Returns none for a
 // pixel that's off the screen.
 pub fn Guard.wear_at(self, x: Int, y: Int) -> Wear? { @ledger.wear_at(x, y) }
+
+// How a plain backdrop is expected to look on the worn display.
+pub fn Guard.ghost(self, forecast: Forecast = Forecast {}) -> Picture {
+  render_ghost(@ledger, forecast)
+}
 
 // Counts more frames of what's on the screen now, in constant time. Count the frames that have
 // passed before any call that changes the screen.

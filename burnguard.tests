@@ -117,3 +117,15 @@ test "an element dims a step at a time to its minimum, and brightens when the re
   expect guard.rebalance(policy) == [rect(2, 2, 1, 1)]
   expect guard.places()[0].brightness == 85
 }
+
+test "rebalancing makes the ghost fainter" {
+  var guarded = lone_dot(), unguarded = lone_dot()
+  for _ in 0..50 {
+    guarded.advance(100_000_000)
+    unguarded.advance(100_000_000)
+    _ = guarded.rebalance()
+  }
+
+  expect unguarded.ghost().levels.min() == 115
+  expect guarded.ghost().levels.all(level => level > 155)
+}
