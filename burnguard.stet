@@ -29,6 +29,8 @@ pub type LayoutError = layout.LayoutError
 pub type Frames = ledger.Frames
 pub type Wear = ledger.Wear
 pub type TooManyFrames = ledger.TooManyFrames
+pub type History = ledger.History
+pub type HistoryError = ledger.HistoryError
 pub type HalfLife = ghost.HalfLife
 pub type Forecast = ghost.Forecast
 
@@ -72,11 +74,23 @@ pub type Guard {
 
 // Draws the welcome screen, which is the size of its background, with every element fully lit.
 pub fn Guard.new(take background: Picture, elements: [Element]) -> Guard fails LayoutError {
+  counted = Ledger.new(background)
+  start(background, elements, counted)
+}
+
+// Like `new`, for a display that's already worn. The graphics needn't be the ones that wore it.
+pub fn Guard.resume(take background: Picture, elements: [Element], take history: History) -> Guard
+    fails LayoutError | HistoryError {
+  counted = Ledger.resume(background, history)
+  start(background, elements, counted)
+}
+
+fn start(take background: Picture, elements: [Element], take counted: Ledger) -> Guard {
   places = elements.map(element => element.first_place())
   var guard = Guard {
     layout: Layout.new(background.bounds(), places),
     sprites: elements.map(element => element.sprite),
-    ledger: Ledger.new(background),
+    ledger: counted,
     background,
   }
 
@@ -96,6 +110,9 @@ pub fn Guard.frames(self) -> Frames { @ledger.frames }
 // For each of a pixel's channels, the sum over all frames of its level squared. Returns none for a
 // pixel that's off the screen.
 pub fn Guard.wear_at(self, x: Int, y: Int) -> Wear? { @ledger.wear_at(x, y) }
+
+// Every total, to save for `resume`.
+pub fn Guard.history(self) -> History { @ledger.history() }
 
 // How a plain backdrop is expected to look on the worn display.
 pub fn Guard.ghost(self, forecast: Forecast = Forecast {}) -> Picture {

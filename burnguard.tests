@@ -129,3 +129,23 @@ test "rebalancing makes the ghost fainter" {
   expect unguarded.ghost().levels.min() == 115
   expect guarded.ghost().levels.all(level => level > 155)
 }
+
+test "after a restart, an element avoids the wear from before it" {
+  var before = lone_dot()
+  before.advance(9)
+  dot = block(rect(2, 2, 1, 1), rect(0, 0, 5, 5))
+  var after = Guard.resume(Picture.filled(5, 5, gray(0)), [dot], before.history())
+  expect after.history() == before.history() and after.rebalance().size == 1
+}
+
+test "a history that's damaged, or from another screen, is refused" {
+  black = Picture.filled(2, 1, gray(0))
+  good = History { width: 2, height: 1, frames: 1, totals: [0, 0, 0, 0, 0, 65_025] }
+  expect Guard.resume(black, [], good) succeeds
+
+  misfit = each(History { ..good, width: 1, height: 2 }, History { ..good, totals: [0, 0, 0] })
+  expect Guard.resume(black, [], misfit) fails HistoryError(:wrong_size)
+
+  damaged = History { ..good, totals: [0, 0, 0, 0, 0, each(-1, 65_026)] }
+  expect Guard.resume(black, [], damaged) fails HistoryError(:impossible_total)
+}

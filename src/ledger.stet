@@ -37,10 +37,47 @@ pub TooManyFrames is Shown {
   fn text(self) -> Text { "the wear totals can't count more than {max_frames} frames" }
 }
 
+// The wear so far as plain data, for the caller to save. The totals are in the order of a
+// picture's levels.
+pub data History { width: Pixels, height: Pixels, frames: Frames, totals: List<Int> }
+
+pub type HistoryError = wrong_size | impossible_total
+
+pub HistoryError is Shown {
+  fn text(self) -> Text {
+    match self {
+      :wrong_size => "the history is for a screen of another size"
+      :impossible_total => "the history has a total that its frames couldn't have given"
+    }
+  }
+}
+
 pub fn Ledger.new(take screen: Picture) -> Ledger {
+  totals = List.filled(screen.levels.size, 0)
+  settled_ledger(screen, 0, totals)
+}
+
+pub fn Ledger.resume(take screen: Picture, take history: History) -> Ledger fails HistoryError {
+  History { width, height, frames, totals } = take history
+  if width != screen.width or height != screen.height { fail :wrong_size }
+  if totals.size != screen.levels.size { fail :wrong_size }
+  if not totals.all(total => 0 <= total <= frames * full_glow) { fail :impossible_total }
+  settled_ledger(screen, frames, totals)
+}
+
+fn settled_ledger(take screen: Picture, frames: Frames, take settled: List<Int>) -> Ledger {
   tile_count = screen.width.ceil_div(tile_width) * screen.height.ceil_div(tile_height)
-  settled = List.filled(screen.levels.size, 0)
-  Ledger { screen, frames: 0, settled, settled_at: List.filled(tile_count, Frames(0)) }
+  Ledger { screen, frames, settled, settled_at: List.filled(tile_count, frames) }
+}
+
+pub fn Ledger.history(self) -> History {
+  row_size = @screen.width * channels
+  var totals = List.filled(@settled.size, 0)
+  for y in 0..@screen.height {
+    @read_row(0, y, edit totals[y * row_size..(y + 1) * row_size])
+  }
+
+  History { width: @screen.width, height: @screen.height, frames: @frames, totals }
 }
 
 // Counts more frames of what's on the screen now.

@@ -9,7 +9,7 @@ import ../src/samples { count_each_frame, noise, plain_level, random_part, rando
 const width = 70
 const height = 12
 
-type Step = wait | rebalance | wait_and_rebalance | touch | show_page | leave
+type Step = wait | rebalance | wait_and_rebalance | touch | show_page | leave | restart
 
 test "a kiosk keeps every rule, whatever happens to it" (seed: u32, steps: List<Step>) {
   set_time_limit(120s)
@@ -44,6 +44,10 @@ test "a kiosk keeps every rule, whatever happens to it" (seed: u32, steps: List<
         guard.end_session()
         has_customer = false
       }
+      :restart => {
+        guard = Guard.resume(background, elements, guard.history())
+        has_customer = false
+      }
     }
 
     if has_customer {
@@ -55,6 +59,7 @@ test "a kiosk keeps every rule, whatever happens to it" (seed: u32, steps: List<
     expect guard.screen().levels == shown
   }
 
+  expect guard.history().totals == counted
   for at in 0..width * height {
     wear = try guard.wear_at(at % width, at / width)
     expect counted[at * 3..][..3] == [wear.red, wear.green, wear.blue]
