@@ -1,0 +1,61 @@
+// Times each call on a full HD screen and a 4K one, with graphics over a quarter of each.
+
+import burnguard { Element, Guard, Picture, Point, Sprite }
+import random { Rng }
+
+fn noise(edit rng: Rng, width: Int, height: Int) -> Picture {
+  Picture.from_rgb(width, height, rng.bytes(width * height * 3))
+}
+
+fn time<E>(name: Str, calls: Int, call: fn(Int) fails E) fails E {
+  start = Clock.monotonic()
+  for index in 0..calls { call(index) }
+  micros = (Clock.monotonic() - start).float_seconds() * 1e6 / F64(calls)
+  Console.print("  {name.pad_end(34)}{micros.to_fixed(3).pad_start(12)} us")
+}
+
+fn time_screen(width: Int, height: Int) {
+  Console.print("{width} x {height}")
+  var rng = random.new(1)
+  pages = [noise(edit rng, width, height), noise(edit rng, width, height)]
+  elements = [(1, 1), (5, 1), (1, 5), (5, 5)].map(((column, row)) => {
+    sprite = Sprite.from_rgba(width / 4, height / 4, rng.bytes(width * height / 4))
+    at = Point { x: column * width / 8, y: row * height / 8 }
+    area = sprite.bounds_at(at).grown(40, pages[0].bounds())
+    Element { sprite, at, area, min_brightness: 60 }
+  })
+
+  var counted = List.filled(width * height * 3, 0)
+  time("counting one frame the plain way", 20, _ => {
+    for at, level in pages[0].levels { counted[at] += Int(level) * Int(level) }
+  })
+
+  var guard = Guard.new(pages[0], elements), checksum = counted[0]
+  time("advance", 1_000_000, index => guard.advance(index % 3))
+  time("rebalance", 50, _ => {
+    guard.advance(3600)
+    checksum += guard.rebalance().size
+  })
+
+  guard.begin_session()
+  for (name, page_count) in [
+    ("draw a screen that's the same", 1),
+    ("draw a screen that's all new", 2),
+  ] {
+    time(name, 50, index => {
+      guard.advance(1)
+      guard.draw(pages[index % page_count], Point { x: 0, y: 0 })
+    })
+  }
+
+  time("ghost", 5, _ => { checksum += guard.ghost().levels[0] })
+  time("history", 5, _ => { checksum += guard.history().totals[0] })
+
+  // Printing this keeps the compiler from dropping the work.
+  Console.print("  checksum {checksum}")
+}
+
+fn main() {
+  time_screen(1920, 1080)
+  time_screen(3840, 2160)
+}
