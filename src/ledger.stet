@@ -166,5 +166,7 @@ fn Ledger.tile_index(self, x: Pixels, y: Pixels) -> Int {
 simd fn add_glow(edit totals: [Int], levels: [u8], frames: Frames) {
   require totals.size == levels.size
 
-  for at, level in levels { totals[at] += Int(glow(level)) * frames }
+  // The sum never wraps, since a total is at most full_glow * max_frames. A check here would keep
+  // the loop from being vectorized.
+  for at, level in levels { totals[at] = totals[at] +% Int(glow(level)) * frames }
 }

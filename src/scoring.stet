@@ -19,6 +19,7 @@ const max_row_size = 65_535 * channels
 const max_term = full_glow << wear_bits
 
 type CoarseWear = i32 where 0 <= it < 1 << wear_bits
+type AddedGlow = i32 where -full_glow <= it <= full_glow
 
 // The wear and the background in the part of the screen that's being searched.
 pub type Patch { window: Rect, background: Picture, wear: List<CoarseWear> }
@@ -43,6 +44,7 @@ pub fn Patch.scores(self, sprite: Sprite, brightness: Percent, corners: [Point])
 
   width = sprite.colors.width
   var scores = List.filled(corners.size, i128(0))
+  var scratch = List.filled(width * channels, AddedGlow(0))
 
   // Rows are outermost, so that the few rows of wear that the corners share stay in the cache.
   for y in 0..sprite.colors.height {
@@ -56,24 +58,34 @@ pub fn Patch.scores(self, sprite: Sprite, brightness: Percent, corners: [Point])
       start = @background.offset(corner.x - @window.x, corner.y - @window.y + y) + first
       behind = @background.levels[start..][..levels.size]
       wear = @wear[start..][..levels.size]
-      scores[index] += score_row(levels, opacities[first..=last], behind, wear)
+      scores[index] += score_row(levels, opacities[first..=last], behind, wear, edit scratch)
     }
   }
 
   scores
 }
 
-simd fn score_row(levels: [u8], opacities: [u8], behind: [u8], wear: [CoarseWear]) -> Int {
-  require levels.size <= max_row_size
+// Blending is a loop of its own so that it runs in 16-bit lanes, and not in the sum's 64-bit ones.
+simd fn score_row(
+  levels: [u8],
+  opacities: [u8],
+  behind: [u8],
+  wear: [CoarseWear],
+  edit added_glows: [AddedGlow],
+) -> Int {
+  require levels.size <= max_row_size, added_glows.size >= levels.size
   require opacities.size == levels.size, behind.size == levels.size, wear.size == levels.size
+
+  for at in 0..levels.size {
+    shown = blended(levels[at], opacities[at], behind[at])
+    added_glows[at] = i32(glow(shown)) - i32(glow(behind[at]))
+  }
 
   var score = 0
   for at in 0..levels.size {
     invariant -at * max_term <= score <= at * max_term
 
-    shown = blended(levels[at], opacities[at], behind[at])
-    added_glow = i32(glow(shown)) - i32(glow(behind[at]))
-    score += Int(added_glow) * Int(wear[at])
+    score += Int(added_glows[at]) * Int(wear[at])
   }
 
   score
