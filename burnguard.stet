@@ -67,6 +67,15 @@ pub type Guard {
   ledger: Ledger,
   pub readonly is_in_session: Bool = false,
 }
+  // The layout's rules are about the real screen and the real sprites.
+  claim @layout.screen == @background.bounds() and @sprites.size == @places().size
+  claim every index, place in @places() {
+    place.bounds == @sprites[index].bounds_at(place.bounds.corner())
+  }
+
+  // No element's limits ever change.
+  claim every method { has_same_limits(@places(), (old self).places()) }
+
   // Nothing moves or dims while a customer is using the screen.
   claim every method {
     if old @is_in_session { @places() == (old self).places() }
@@ -74,6 +83,8 @@ pub type Guard {
 
 // Draws the welcome screen, which is the size of its background, with every element fully lit.
 pub fn Guard.new(take background: Picture, elements: [Element]) -> Guard fails LayoutError {
+  claim if succeeds { is_as_given(result.places(), elements) }
+
   counted = Ledger.new(background)
   start(background, elements, counted)
 }
@@ -81,6 +92,8 @@ pub fn Guard.new(take background: Picture, elements: [Element]) -> Guard fails L
 // Like `new`, for a display that's already worn. The graphics needn't be the ones that wore it.
 pub fn Guard.resume(take background: Picture, elements: [Element], take history: History) -> Guard
     fails LayoutError | HistoryError {
+  claim if succeeds { is_as_given(result.places(), elements) }
+
   counted = Ledger.resume(background, history)
   start(background, elements, counted)
 }
@@ -188,4 +201,18 @@ fn Guard.redraw(edit self, part: Rect) {
   var canvas = @background.cropped(part)
   for index, place in @layout.places { paint(edit canvas, part, @sprites[index], place) }
   @ledger.draw(canvas, part.corner())
+}
+
+spec fn is_as_given(places: [Place], elements: [Element]) -> Bool {
+  places.size == elements.size and every index, element in elements {
+    places[index].bounds == element.sprite.bounds_at(element.at)
+      and places[index].area == element.area
+      and places[index].min_brightness == element.min_brightness
+  }
+}
+
+spec fn has_same_limits(after: [Place], before: [Place]) -> Bool {
+  after.size == before.size and every index, place in before {
+    after[index].area == place.area and after[index].min_brightness == place.min_brightness
+  }
 }

@@ -1,7 +1,10 @@
 // Points and rectangles on a screen, whose top left pixel is at 0, 0.
 
-// A position or a length. Display modes give their sizes in 16 bits.
-pub type Pixels = Int where 0 <= it <= 65_535
+// Display modes give their sizes in 16 bits.
+pub const max_pixels = 65_535
+
+// A position or a length.
+pub type Pixels = Int where 0 <= it <= max_pixels
 
 pub data Point { x: Pixels, y: Pixels }
 pub data Rect { x: Pixels, y: Pixels, width: Pixels, height: Pixels }
@@ -65,6 +68,7 @@ pub fn Rect.grown(self, margin: Pixels, limit: Rect) -> Rect {
 
 // The smallest rectangle that contains both.
 pub fn Rect.union(self, other: Rect) -> Rect {
+  require max(@right(), other.right()) <= max_pixels, max(@bottom(), other.bottom()) <= max_pixels
   claim result.contains(self) and result.contains(other)
 
   x = min(@x, other.x)

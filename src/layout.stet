@@ -1,5 +1,5 @@
-// Where the elements are and how bright they are. Other modules only propose changes, and this one
-// refuses any that would break a rule.
+// Where the elements are and how bright they are. The rules are claims on Layout, so every change
+// to one is proved to keep them.
 
 import ./geometry { Point, Rect }
 
@@ -62,14 +62,16 @@ pub fn Layout.allows(self, index: Size, corner: Point) -> Bool {
 }
 
 pub fn Layout.move(edit self, index: Size, corner: Point) {
-  require index < @places.size, @allows(index, corner)
+  require index < @places.size
+  proved require @allows(index, corner)
   claim @places[index].bounds.corner() == corner
 
   @places[index].bounds = @places[index].bounds.moved_to(corner)
 }
 
 pub fn Layout.set_brightness(edit self, index: Size, brightness: Percent) {
-  require index < @places.size, brightness >= @places[index].min_brightness
+  require index < @places.size
+  proved require brightness >= @places[index].min_brightness
   claim @places[index].brightness == brightness
 
   @places[index].brightness = brightness

@@ -6,7 +6,7 @@
 // background's. Lower is better. A sprite that's darker than its background takes glow away, so it
 // scores best on the most worn pixels, and rests them.
 
-import ./geometry { Point, Rect }
+import ./geometry { Point, Rect, max_pixels }
 import ./layout { Percent }
 import ./ledger { Ledger, full_glow, glow }
 import ./picture { Picture, channels }
@@ -15,7 +15,7 @@ import ./sprite { Sprite, blended, dimmed }
 // Scores use the top bits of the totals, so that the widest row's sum fits in a 64-bit lane. After
 // a year at 60 frames a second, what's dropped is about four frames of white.
 const wear_bits = 29
-const max_row_size = 65_535 * channels
+const max_row_size = max_pixels * channels
 const max_term = full_glow << wear_bits
 
 type CoarseWear = i32 where 0 <= it < 1 << wear_bits

@@ -17,12 +17,15 @@ pub fn best_corner(
   ledger: Ledger,
   max_shift: Pixels,
 ) -> Point {
+  claim layout.allows(index, result)
+
   place = layout.places[index]
   here = place.bounds.corner()
   window = place.bounds.grown(max_shift, layout.screen).intersection(place.area) else return here
   corners = corners_within(window, place.bounds).filter(corner => layout.allows(index, corner))
   if corners == [here] { return here }
 
+  // allow(slow-guard): checking a corner costs next to nothing beside scoring it.
   scores = Patch.new(ledger, background, window).scores(sprite, place.brightness, corners)
   ranks = List.filled_by(corners.size, at => (scores[at], squared_distance(corners[at], here)))
   corners[ranks.find_min_by(rank => rank) else panic("an element may always stay where it is")]
