@@ -127,3 +127,23 @@ fn subpixels(part: Rect) -> List<Int> {
     ((part.y + at / 3 / part.width) * width + part.x + at / 3 % part.width) * 3 + at % 3
   })
 }
+
+test "every move shifts the glow onto less worn pixels" (seed: u32) {
+  set_time_limit(120s)
+  var rng = random.new(seed)
+  background = noise(edit rng, width, height)
+  var guard = Guard.new(background, crowded_elements(edit rng))
+  for _ in 0..5 {
+    guard.advance(rng.below(100))
+    before = glow_times_wear(guard)
+    has_moved = not guard.rebalance(Policy { max_dim_step: 0 }).is_empty()
+    after = glow_times_wear(guard)
+    expect if has_moved { after < before } else { after == before }
+  }
+}
+
+fn glow_times_wear(guard: Guard) -> Int {
+  var sum = 0
+  for at, total in guard.history().totals { sum += total * Int(guard.screen().levels[at]).pow(2) }
+  sum
+}
