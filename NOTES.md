@@ -16,3 +16,17 @@
 5. No element is ever dimmer than its minimum.
 6. Nothing moves while a customer is using the screen.
 7. An element only moves to a place that spreads the wear better than staying would.
+
+## Other rules that a user would notice
+- An element takes up its whole rectangle, clear pixels included. Rectangles may touch.
+- An area may hang off the screen. The element stops at the screen's edge.
+- Elements move one at a time, in the order given, so an earlier one gets a gap that two want.
+- Of positions that score the same, the nearest wins, and then the highest and the leftmost.
+- Scores use the top 29 bits of the most wear that the frames could have given. So after a year,
+  rule 7 can't see a difference of under about four frames of white. The totals stay exact.
+- Brightness is a percentage of a sprite's levels, rounded up. It doesn't change the opacity.
+- An element dims only while its pixels are more worn than those just outside its area, and
+  brightens again if those catch up. So dark lettering on a light background stays as it is.
+- To blank the screen at night, begin a session and draw black. `draw` fails outside a session.
+- A history holds only the wear. After a restart, elements start where they're given, fully lit.
+- `advance` fails, and counts nothing, past 74,000 years of frames at 60 a second.
