@@ -4,7 +4,6 @@
 // dims as its pixels get ahead of those around its area, and brightens if those catch up. One
 // that's darker than its surroundings stays lit, since dimming would only deepen its ghost.
 
-import arrays
 import ./geometry { Point, Rect }
 import ./layout { Percent, Place }
 import ./ledger { Frames, Ledger, full_glow, glow }
@@ -76,7 +75,7 @@ fn edge(rect: Rect) -> List<Point> {
   pixels
 }
 
-fn mean_wear(ledger: Ledger, pixels: [Point]) -> [Int; channels] {
+fn mean_wear(ledger: Ledger, pixels: [Point]) -> List<Int> {
   require pixels.size > 0
 
   var sums = [i128(0); channels], totals = [0; channels]
@@ -85,5 +84,5 @@ fn mean_wear(ledger: Ledger, pixels: [Point]) -> [Int; channels] {
     for channel, total in totals { sums[channel] += total }
   }
 
-  arrays.map(sums, sum => Int(sum / pixels.size))
+  sums.map(sum => Int(sum / pixels.size))
 }
