@@ -17,6 +17,15 @@ test "an element wears the pixels that it covers" {
   expect guard.wear_at(2, 2)?.green == 130_050 and guard.wear_at(2, 1)?.green == 0
 }
 
+test "one call counts any number of frames, up to the last that a total can hold" {
+  most = 141_843_476_153_091
+  frames = each(100_000_001, 1 << 32, most)
+  var guard = lone_dot()
+  guard.advance(frames)
+  expect guard.advance(most - frames + 1) fails TooManyFrames {}
+  expect guard.frames() == frames and guard.wear_at(2, 2)?.red == frames * 65_025
+}
+
 test "elements that start on top of each other are refused" {
   dot = block(rect(2, 2, 1, 1), rect(0, 0, 5, 5))
   expect Guard.new(Picture.filled(5, 5, gray(0)), [dot, dot]) fails :overlap(0, 1)

@@ -1,0 +1,41 @@
+// Compares the ghost image with its formula, worked out for each subpixel in double precision.
+
+import burnguard { Color, Forecast, Guard, HalfLife, Picture, Rgb }
+import random
+import ../src/samples { gray, noise, point }
+
+test "the ghost follows every part of its forecast" (seed: u32, backdrop: Color) {
+  var rng = random.new(seed)
+  first = noise(edit rng, 66, 2)
+  second = noise(edit rng, 66, 2)
+  scale = 1 << rng.below(40)
+  (first_frames, second_frames) = (rng.below(scale), 1 + rng.below(scale))
+  var guard = Guard.new(first, [])
+  guard.advance(first_frames)
+  guard.begin_session()
+  guard.draw(second, point(0, 0))
+  guard.advance(second_frames)
+
+  lives = List.filled_by(3, _ => 1 + rng.below(scale))
+  half_life = Rgb<HalfLife> { red: lives[0], green: lives[1], blue: lives[2] }
+  frames_ahead = rng.below(4 * scale)
+  ghost = guard.ghost(Forecast { backdrop, half_life, frames_ahead })
+  expect ghost.bounds() == first.bounds()
+
+  for at, level in ghost.levels {
+    past =
+      Int(first.levels[at]).pow(2) * first_frames + Int(second.levels[at]).pow(2) * second_frames
+    future = F64(past) / F64(first_frames + second_frames) * F64(frames_ahead)
+    light = 1.0 / (1.0 + (F64(past) + future) / 65_025.0 / F64(lives[at % 3]))
+    exact = F64([backdrop.red, backdrop.green, backdrop.blue][at % 3]) * light.sqrt()
+
+    // It's the nearest level, give or take the error of single precision.
+    expect (F64(level) - exact).abs() < 0.501
+  }
+}
+
+test "by default, the ghost is on gray, and blue fades fastest and green slowest" {
+  guard = Guard.new(Picture.filled(1, 1, gray(255)), [])
+  expect guard.ghost().levels == [160, 160, 160]
+  expect guard.ghost(Forecast { frames_ahead: 50_000 * 3600 * 60 }).levels == [107, 113, 92]
+}
