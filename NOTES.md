@@ -21,6 +21,7 @@
 - An element takes up its whole rectangle, clear pixels included. Rectangles may touch.
 - An area may hang off the screen. The element stops at the screen's edge.
 - Elements move one at a time, in the order given, so an earlier one gets a gap that two want.
+- An element dims before it moves, so rule 7 compares places at the brightness that will be shown.
 - Of positions that score the same, the nearest wins, and then the highest and the leftmost.
 - Scores use the top 29 bits of the most wear that the frames could have given. So after a year,
   rule 7 can't see a difference of under about four frames of white. The totals stay exact.

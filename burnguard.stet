@@ -136,7 +136,7 @@ pub fn Guard.ghost(self, forecast: Forecast = Forecast {}) -> Picture {
 // passed before any call that changes the screen.
 pub fn Guard.advance(edit self, frames: Frames) fails TooManyFrames { @ledger.advance(frames) }
 
-// Moves each element to the nearby position that spreads the wear best, and adjusts its brightness.
+// Adjusts each element's brightness, and moves it to the nearby place that spreads the wear best.
 // Returns the parts of the screen that it redrew. During a session it does nothing.
 pub fn Guard.rebalance(edit self, policy: Policy = Policy {}) -> List<Rect> {
   claim if old @is_in_session { result.is_empty() and identical(self, old self) }
@@ -146,11 +146,13 @@ pub fn Guard.rebalance(edit self, policy: Policy = Policy {}) -> List<Rect> {
   var parts = List<Rect>()
   for index in 0..@sprites.size {
     before = @layout.places[index]
-    corner = best_corner(@layout, index, @sprites[index], @background, @ledger, policy.max_shift)
     lead = wear_lead(@ledger, @sprites[index], before)
     brightness = next_brightness(before, lead, policy.full_dim_lead, policy.max_dim_step)
-    @layout.move(index, corner)
     @layout.set_brightness(index, brightness)
+
+    // The move comes second, since which position is best depends on the brightness.
+    corner = best_corner(@layout, index, @sprites[index], @background, @ledger, policy.max_shift)
+    @layout.move(index, corner)
 
     after = @layout.places[index]
     if after != before { parts.push(before.bounds.union(after.bounds)) }

@@ -127,6 +127,18 @@ test "an element dims a step at a time to its minimum, and brightens when the re
   expect guard.places()[0].brightness == 85
 }
 
+test "a dot that dims below its background stays on the pixel that it wore, and rests it" {
+  dot = Element { ..block(rect(2, 2, 1, 1), rect(0, 0, 5, 5), 200), min_brightness: 50 }
+  var guard = Guard.new(Picture.filled(5, 5, gray(150)), [dot])
+  guard.advance(100)
+
+  // The first call dims it, and the second finds it dimmed.
+  for _ in 0..2 {
+    _ = guard.rebalance(Policy { max_dim_step: 50, full_dim_lead: 1 })
+    expect guard.screen().color_at(2, 2) == gray(100)
+  }
+}
+
 test "rebalancing makes the ghost fainter" {
   var guarded = lone_dot(), unguarded = lone_dot()
   for _ in 0..50 {

@@ -1,0 +1,134 @@
+// Compares each choice that `rebalance` makes with a plain search, which uses none of the package's
+// helpers. The screens are tiny, so that edges, neighbors, ties and empty sprites come up often.
+
+import burnguard { Element, Guard, History, Picture, Place, Policy, Rect, Sprite }
+import random { Rng }
+import ../src/samples { gray, noise, plain_level, random_part, random_sprite, rect }
+
+test "each element dims and moves just as a plain search says" (seed: u32, is_flat: Bool) {
+  set_time_limit(120s)
+  var rng = random.new(seed)
+  (width, height) = (rng.below(9), rng.below(7))
+  background = if is_flat { flat(edit rng, width, height) } else { noise(edit rng, width, height) }
+  elements = scattered_elements(edit rng, background.bounds(), is_flat)
+
+  // With so few frames, the scores see every bit of the totals.
+  totals = List.filled_by(width * height * 3, _ => if is_flat { 0 } else { rng.below(500_000) })
+  var guard = Guard.resume(background, elements, History { width, height, frames: 10, totals })
+  for _ in 0..6 {
+    guard.advance(rng.below(100))
+    policy = Policy {
+      max_shift: rng.below(4),
+      max_dim_step: rng.below(101),
+      full_dim_lead: rng.below(50),
+    }
+
+    panel = Panel { background, totals: guard.history().totals }
+    var places = copy guard.places()
+    for index, element in elements {
+      places[index].brightness = panel.next_brightness(element.sprite, places[index], policy)
+      places[index].bounds = panel.best_bounds(element.sprite, places, index, policy.max_shift)
+    }
+
+    _ = guard.rebalance(policy)
+    expect guard.places() == places
+  }
+}
+
+fn flat(edit rng: Rng, width: Int, height: Int) -> Picture {
+  Picture.filled(width, height, gray(u8(rng.below(256))))
+}
+
+fn scattered_elements(edit rng: Rng, screen: Rect, is_flat: Bool) -> List<Element> {
+  var elements = List<Element>()
+  for _ in 0..8 {
+    bounds = random_part(edit rng, screen)
+    if elements.any(other => share_a_pixel(bounds, other.sprite.bounds_at(other.at))) { continue }
+
+    sprite = if is_flat {
+      Sprite.opaque(flat(edit rng, bounds.width, bounds.height))
+    } else {
+      random_sprite(edit rng, bounds.width, bounds.height)
+    }
+
+    area = bounds.grown(rng.below(7), rect(0, 0, 99, 99))
+    elements.push(Element { sprite, at: bounds.corner(), area, min_brightness: rng.below(101) })
+  }
+
+  elements
+}
+
+type Panel { background: Picture, totals: List<Int> }
+
+// The lowest score wins, and then the nearest position, the highest and the leftmost.
+fn Panel.best_bounds(self, sprite: Sprite, places: [Place], index: Int, max_shift: Int) -> Rect {
+  Place { bounds: here, brightness, area, .. } = places[index]
+  var allowed = List<Rect>()
+  for x in area.x..=min(area.x + area.width, @background.width) - here.width {
+    for y in area.y..=min(area.y + area.height, @background.height) - here.height {
+      there = Rect { ..here, x, y }
+      is_near = max((x - here.x).abs(), (y - here.y).abs()) <= max_shift
+      is_free = every other, place in places {
+        other == index or not share_a_pixel(there, place.bounds)
+      }
+
+      if is_near and is_free { allowed.push(there) }
+    }
+  }
+
+  allowed.sort_by(there => {
+    distance = (there.x - here.x).pow(2) + (there.y - here.y).pow(2)
+    (@glow_times_wear(sprite, there, brightness), distance, there.y, there.x)
+  })
+
+  allowed[0]
+}
+
+// This is over the whole screen, with just the one sprite on it.
+fn Panel.glow_times_wear(self, sprite: Sprite, bounds: Rect, brightness: Int) -> Int {
+  var levels = copy @background.levels, sum = 0
+  for at, on_screen in @subpixels_where((x, y) => covers(bounds, x, y)) {
+    opacity = sprite.opacities.levels[at]
+    levels[on_screen] =
+      plain_level(sprite.colors.levels[at], brightness, opacity, levels[on_screen])
+  }
+
+  for at, level in levels { sum += Int(level).pow(2) * @totals[at] }
+  sum
+}
+
+fn Panel.next_brightness(self, sprite: Sprite, place: Place, policy: Policy) -> Int {
+  around = @surroundings(place.area)
+  var weighted_lead = 0, light = 0
+  for at, on_screen in @subpixels_where((x, y) => covers(place.bounds, x, y)) {
+    alike = around.filter(other => other % 3 == at % 3).map(other => @totals[other])
+    weight = Int(plain_level(sprite.colors.levels[at], 100, sprite.opacities.levels[at], 0)).pow(2)
+    weighted_lead += weight * (@totals[on_screen] - alike.sum() / alike.size)
+    light += weight
+  }
+
+  full_lead = max(policy.full_dim_lead, 1)
+  lead = if light == 0 { 0 } else { (weighted_lead / (light * 65_025)).clamp(0, full_lead) }
+  change = 100 - (100 - place.min_brightness) * lead / full_lead - place.brightness
+  place.brightness + change.sign() * min(change.abs(), policy.max_dim_step)
+}
+
+// The ring just outside an area, or the screen's edge if none of that ring is on the screen.
+fn Panel.surroundings(self, area: Rect) -> List<Int> {
+  ring = @subpixels_where((x, y) => covers(area, x, y, margin: 1) and not covers(area, x, y))
+  if not ring.is_empty() { return ring }
+  @subpixels_where((x, y) => not covers(@background.bounds(), x, y, margin: -1))
+}
+
+fn Panel.subpixels_where(self, is_wanted: fn(Int, Int) -> Bool) -> List<Int> {
+  all = List.filled_by(@totals.size, at => at)
+  all.filter(at => is_wanted(at / 3 % @background.width, at / 3 / @background.width))
+}
+
+fn covers(part: Rect, x: Int, y: Int, margin: Int = 0) -> Bool {
+  -margin <= x - part.x < part.width + margin and -margin <= y - part.y < part.height + margin
+}
+
+fn share_a_pixel(a: Rect, b: Rect) -> Bool {
+  any at in 0..a.width * a.height { covers(b, a.x + at % a.width, a.y + at / a.width) }
+}
