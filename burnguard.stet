@@ -21,6 +21,7 @@ pub type Rect = geometry.Rect
 pub type Rgb<T> = picture.Rgb<T>
 pub type Color = picture.Color
 pub type Picture = picture.Picture
+pub type Subpixel = picture.Subpixel
 pub type WrongByteCount = picture.WrongByteCount
 pub type Sprite = sprite.Sprite
 pub type Percent = layout.Percent

@@ -7,6 +7,24 @@ pub const channels = 3
 pub data Rgb<T> { red: T, green: T, blue: T }
 pub type Color = Rgb<u8>
 
+// One channel of one pixel. Claims use this to speak of every level of a picture.
+pub spec data Subpixel { x: Int, y: Int, channel: Int }
+
+pub spec fn Subpixel.is_in(self, part: Rect) -> Bool {
+  part.has_pixel(@x, @y) and 0 <= @channel < channels
+}
+
+// The same subpixel, as a picture whose corner is at x, y would name it.
+pub spec fn Subpixel.relative_to(self, x: Int, y: Int) -> Subpixel {
+  Subpixel { x: @x - x, y: @y - y, channel: @channel }
+}
+
+// Where it is among the levels of a picture of that width.
+pub spec fn Subpixel.index(self, width: Int) -> Int {
+  opaque
+  (@y * width + @x) * channels + @channel
+}
+
 // The levels run left to right and then top to bottom, with no padding between rows.
 pub type Picture {
   pub readonly width: Pixels,
@@ -37,8 +55,21 @@ pub fn Picture.filled(width: Pixels, height: Pixels, color: Color) -> Picture {
 
 pub fn Picture.bounds(self) -> Rect { Rect { x: 0, y: 0, width: @width, height: @height } }
 
+pub spec fn Picture.has(self, spot: Subpixel) -> Bool {
+  0 <= spot.x < @width and 0 <= spot.y < @height and 0 <= spot.channel < channels
+}
+
+pub spec fn Picture.level(self, spot: Subpixel) -> u8 { @levels.get(spot.index(@width)) else 0 }
+
 // Returns none for a pixel that's outside the picture.
 pub fn Picture.color_at(self, x: Int, y: Int) -> Color? {
+  claim (result is not none) == @bounds().has_pixel(x, y)
+  claim if result is some(color) {
+    color.red == @level(Subpixel { x, y, channel: 0 })
+      and color.green == @level(Subpixel { x, y, channel: 1 })
+      and color.blue == @level(Subpixel { x, y, channel: 2 })
+  }
+
   if not (0 <= x < @width and 0 <= y < @height) { return none }
   at = @offset(x, y)
   Color { red: @levels[at], green: @levels[at + 1], blue: @levels[at + 2] }
@@ -54,10 +85,26 @@ pub fn Picture.row(self, x: Pixels, y: Pixels, width: Pixels) -> [u8] {
 
 pub fn Picture.cropped(self, part: Rect) -> Picture {
   require @bounds().contains(part)
+  claim result.width == part.width and result.height == part.height
+  claim every spot: Subpixel {
+    if spot.is_in(part) {
+      result.level(spot.relative_to(part.x, part.y)) == @level(spot)
+    }
+  }
 
   var levels = List<u8>()
   levels.reserve(part.width * part.height * channels)
-  for y in part.y..part.bottom() { levels.extend(@row(part.x, y, part.width)) }
+  for y in part.y..part.bottom() {
+    invariant levels.size == (y - part.y) * part.width * channels
+    invariant every spot: Subpixel {
+      if spot.is_in(part) and spot.y < y {
+        levels.get(spot.relative_to(part.x, part.y).index(part.width)) == @level(spot)
+      }
+    }
+
+    levels.extend(@row(part.x, y, part.width))
+  }
+
   Picture { width: part.width, height: part.height, levels }
 }
 
@@ -68,5 +115,24 @@ pub fn Picture.edit_rows(edit self, part: Rect, change: fn(Int, edit [u8])) {
   for y in part.y..part.bottom() {
     start = @offset(part.x, y)
     change(y, edit @levels[start..start + part.width * channels])
+  }
+}
+
+pub proof fn index_is_in_range(picture: Picture, spot: Subpixel) {
+  require picture.has(spot)
+  claim 0 <= spot.index(picture.width) < picture.levels.size
+}
+
+// The levels of a run of pixels in one row are next to each other, with no others among them.
+pub proof fn run_is_contiguous(picture: Picture, x: Pixels, y: Pixels, width: Int) {
+  require 0 <= width, x + width <= picture.width
+  claim every spot: Subpixel {
+    if picture.has(spot) {
+      if spot.y == y {
+        spot.index(picture.width) == picture.offset(x, y) + (spot.x - x) * channels + spot.channel
+      } else {
+        not (0 <= spot.index(picture.width) - picture.offset(x, y) < width * channels)
+      }
+    }
   }
 }
