@@ -118,6 +118,72 @@ pub fn Picture.edit_rows(edit self, part: Rect, change: fn(Int, edit [u8])) {
   }
 }
 
+// What a subpixel's level would be with another picture drawn over this one.
+pub spec fn Picture.level_with(self, picture: Picture, at: Point, spot: Subpixel) -> u8 {
+  source = spot.relative_to(at.x, at.y)
+  if picture.has(source) { picture.level(source) } else { @level(spot) }
+}
+
+// Whether drawing a picture on the screen would change nothing in a part that it covers.
+pub fn already_shows(screen: Picture, part: Rect, picture: Picture, at: Point) -> Bool {
+  proved require screen.bounds().contains(part) and picture.bounds().moved_to(at).contains(part)
+  claim if result {
+    every spot: Subpixel {
+      if spot.is_in(part) { screen.level(spot) == screen.level_with(picture, at, spot) }
+    }
+  }
+
+  for y in part.y..part.bottom() {
+    invariant every spot: Subpixel {
+      if spot.is_in(part) and spot.y < y {
+        screen.level(spot) == screen.level_with(picture, at, spot)
+      }
+    }
+
+    proof run_is_contiguous(screen, part.x, y, part.width)
+    proof run_is_contiguous(picture, part.x - at.x, y - at.y, part.width)
+    shown = screen.row(part.x, y, part.width)
+    wanted = picture.row(part.x - at.x, y - at.y, part.width)
+    if shown != wanted { return false }
+  }
+
+  true
+}
+
+// Draws a picture on the screen, but only in a part that it covers.
+pub fn copy_part(edit screen: Picture, part: Rect, picture: Picture, at: Point) {
+  proved require picture.bounds().moved_to(at).contains(part)
+  claim screen.bounds() == (old screen).bounds()
+  claim is_copied_above(part.bottom(), screen, old screen, part, picture, at)
+
+  spec before = screen
+  screen.edit_rows(part, (y, edit levels) => {
+    invariant screen.bounds() == before.bounds()
+    invariant is_copied_above(y, screen, before, part, picture, at)
+
+    proof run_is_contiguous(before, part.x, y, part.width)
+    proof run_is_contiguous(picture, part.x - at.x, y - at.y, part.width)
+    levels.copy_from(picture.row(part.x - at.x, y - at.y, part.width))
+  })
+}
+
+spec fn is_copied_above(
+  y: Int,
+  screen: Picture,
+  before: Picture,
+  part: Rect,
+  picture: Picture,
+  at: Point,
+) -> Bool {
+  every spot: Subpixel {
+    is_done = spot.is_in(part) and spot.y < y
+    if screen.has(spot) {
+      screen.level(spot)
+        == if is_done { before.level_with(picture, at, spot) } else { before.level(spot) }
+    }
+  }
+}
+
 pub proof fn index_is_in_range(picture: Picture, spot: Subpixel) {
   require picture.has(spot)
   claim 0 <= spot.index(picture.width) < picture.levels.size
