@@ -6,7 +6,8 @@
 
 import ./geometry { Pixels, Point, Rect }
 import ./picture {
-  Picture, Rgb, Subpixel, already_shows, channels, copy_part, index_is_in_range, run_is_contiguous,
+  Picture, Rgb, Subpixel, along_row, already_shows, channels, copy_part, index_is_in_range,
+  run_is_contiguous,
 }
 
 // Tiles are wide, so that settling one runs along memory.
@@ -41,6 +42,9 @@ pub type Ledger {
     if @screen.has(spot) { 0 <= @settled_wear(spot) <= @settled_frame(spot) * full_glow }
   }
 
+  // A tile's account is settled only when its pixels change.
+  claim every pub method { @has_settled_only_changes(old self) }
+
 // A subpixel's total: what's been settled, and what it has owed since.
 pub spec fn Ledger.wear(self, spot: Subpixel) -> Int {
   @settled_wear(spot) + wear_from(@screen.level(spot), @frames - @settled_frame(spot))
@@ -58,6 +62,28 @@ pub spec fn wear_from(level: u8, frames: Int) -> Int {
 pub spec fn Ledger.has_same_wear(self, other: Ledger) -> Bool {
   @frames == other.frames and @screen.bounds() == other.screen.bounds() and every spot: Subpixel {
     if @screen.has(spot) { @wear(spot) == other.wear(spot) }
+  }
+}
+
+spec fn Ledger.has_settled_only_changes(self, before: Ledger) -> Bool {
+  every spot: Subpixel {
+    if @screen.has(spot) and not @has_same_account(before, spot) {
+      tile_differs(@screen, before.screen, spot.x / tile_width, spot.y / tile_height)
+    }
+  }
+}
+
+spec fn Ledger.has_same_account(self, other: Ledger, spot: Subpixel) -> Bool {
+  @settled_wear(spot) == other.settled_wear(spot)
+    and @settled_frame(spot) == other.settled_frame(spot)
+}
+
+spec fn tile_differs(screen: Picture, other: Picture, column: Int, row: Int) -> Bool {
+  any spot: Subpixel {
+    screen.has(spot)
+      and spot.x / tile_width == column
+      and spot.y / tile_height == row
+      and screen.level(spot) != other.level(spot)
   }
 }
 
@@ -193,10 +219,12 @@ pub fn Ledger.draw(edit self, picture: Picture, at: Point) {
   target = picture.bounds().moved_to(at)
   for row in target.y / tile_height..target.bottom().ceil_div(tile_height) {
     invariant @has_same_wear(old self)
+    invariant @has_settled_only_changes(old self)
     invariant is_drawn_up_to(0, row, @screen, old @screen, picture, at)
 
     for column in target.x / tile_width..target.right().ceil_div(tile_width) {
       invariant @has_same_wear(old self)
+      invariant @has_settled_only_changes(old self)
       invariant is_drawn_up_to(column, row, @screen, old @screen, picture, at)
 
       tile = @tile(column, row)
@@ -252,7 +280,7 @@ fn Ledger.settle(edit self, tile: Rect) {
     prove every at in 0..levels.size {
       @settled[start + at] + owed_frames * full_glow <= @frames * full_glow
     } by {
-      index_is_in_range(@screen, Subpixel { x: tile.x + at / channels, y, channel: at % channels })
+      index_is_in_range(@screen, along_row(tile.x, y, at))
     }
 
     add_glow(edit @settled[start..start + levels.size], levels, owed_frames)
@@ -289,7 +317,7 @@ pub fn Ledger.read_row(self, x: Pixels, y: Pixels, edit totals: [Int]) {
     prove every at in (left - x) * channels..(right - x) * channels {
       totals[at] + owed_frames * full_glow <= @frames * full_glow
     } by {
-      index_is_in_range(@screen, Subpixel { x: x + at / channels, y, channel: at % channels })
+      index_is_in_range(@screen, along_row(x, y, at))
     }
 
     add_glow(edit totals[(left - x) * channels..(right - x) * channels], levels, owed_frames)

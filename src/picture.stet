@@ -19,6 +19,11 @@ pub spec fn Subpixel.relative_to(self, x: Int, y: Int) -> Subpixel {
   Subpixel { x: @x - x, y: @y - y, channel: @channel }
 }
 
+// The subpixel that's so many levels along a row from the start of the pixel at x, y.
+pub spec fn along_row(x: Int, y: Int, levels: Int) -> Subpixel {
+  Subpixel { x: x + levels / channels, y, channel: levels % channels }
+}
+
 // Where it is among the levels of a picture of that width.
 pub spec fn Subpixel.index(self, width: Int) -> Int {
   opaque
@@ -127,10 +132,8 @@ pub spec fn Picture.level_with(self, picture: Picture, at: Point, spot: Subpixel
 // Whether drawing a picture on the screen would change nothing in a part that it covers.
 pub fn already_shows(screen: Picture, part: Rect, picture: Picture, at: Point) -> Bool {
   proved require screen.bounds().contains(part) and picture.bounds().moved_to(at).contains(part)
-  claim if result {
-    every spot: Subpixel {
-      if spot.is_in(part) { screen.level(spot) == screen.level_with(picture, at, spot) }
-    }
+  claim result == every spot: Subpixel {
+    if spot.is_in(part) { screen.level(spot) == screen.level_with(picture, at, spot) }
   }
 
   for y in part.y..part.bottom() {
@@ -144,6 +147,16 @@ pub fn already_shows(screen: Picture, part: Rect, picture: Picture, at: Point) -
     proof run_is_contiguous(picture, part.x - at.x, y - at.y, part.width)
     shown = screen.row(part.x, y, part.width)
     wanted = picture.row(part.x - at.x, y - at.y, part.width)
+    prove every index in 0..shown.size {
+      if shown[index] != wanted[index] {
+        any spot: Subpixel {
+          spot.is_in(part) and screen.level(spot) != screen.level_with(picture, at, spot)
+        }
+      }
+    } by {
+      index_is_in_range(screen, along_row(part.x, y, index))
+    }
+
     if shown != wanted { return false }
   }
 
