@@ -10,7 +10,7 @@ import ./src/dimming { next_brightness, wear_lead }
 import ./src/geometry
 import ./src/ghost { render_ghost }
 import ./src/layout { Layout }
-import ./src/ledger { Ledger }
+import ./src/ledger { Ledger, max_frames, wear_from }
 import ./src/picture
 import ./src/shifting { best_corner }
 import ./src/sprite { paint }
@@ -74,6 +74,11 @@ pub type Guard {
     place.bounds == @sprites[index].bounds_at(place.bounds.corner())
   }
 
+  claim @screen().bounds() == @background.bounds()
+
+  // Only `advance` changes a total, or the count of frames.
+  claim every method except [advance] { @ledger.has_same_wear(old @ledger) }
+
   // No element's limits ever change.
   claim every method { has_same_limits(@places(), (old self).places()) }
 
@@ -85,6 +90,11 @@ pub type Guard {
 // Draws the welcome screen, which is the size of its background, with every element fully lit.
 pub fn Guard.new(take background: Picture, elements: [Element]) -> Guard fails LayoutError {
   claim if succeeds { is_as_given(result.places(), elements) }
+  claim if succeeds {
+    result.frames() == 0 and every spot: Subpixel {
+      if background.has(spot) { result.wear(spot) == 0 }
+    }
+  }
 
   counted = Ledger.new(background)
   start(background, elements, counted)
@@ -94,12 +104,16 @@ pub fn Guard.new(take background: Picture, elements: [Element]) -> Guard fails L
 pub fn Guard.resume(take background: Picture, elements: [Element], take history: History) -> Guard
     fails LayoutError | HistoryError {
   claim if succeeds { is_as_given(result.places(), elements) }
+  claim if succeeds { result.has_history(history) }
+  claim (fails HistoryError) == not history.is_possible(background)
 
   counted = Ledger.resume(background, history)
   start(background, elements, counted)
 }
 
 fn start(take background: Picture, elements: [Element], take counted: Ledger) -> Guard {
+  proved require counted.screen == background
+
   places = elements.map(element => element.first_place())
   var guard = Guard {
     layout: Layout.new(background.bounds(), places),
@@ -123,10 +137,23 @@ pub fn Guard.frames(self) -> Frames { @ledger.frames }
 
 // For each of a pixel's channels, the sum over all frames of its level squared. Returns none for a
 // pixel that's off the screen.
-pub fn Guard.wear_at(self, x: Int, y: Int) -> Wear? { @ledger.wear_at(x, y) }
+pub fn Guard.wear_at(self, x: Int, y: Int) -> Wear? {
+  claim (result is not none) == @screen().bounds().has_pixel(x, y)
+  claim if result is some(wear) {
+    wear.red == @wear(Subpixel { x, y, channel: 0 })
+      and wear.green == @wear(Subpixel { x, y, channel: 1 })
+      and wear.blue == @wear(Subpixel { x, y, channel: 2 })
+  }
+
+  @ledger.wear_at(x, y)
+}
 
 // Every total, to save for `resume`.
-pub fn Guard.history(self) -> History { @ledger.history() }
+pub fn Guard.history(self) -> History {
+  claim @has_history(result)
+
+  @ledger.history()
+}
 
 // How a plain backdrop is expected to look on the worn display.
 pub fn Guard.ghost(self, forecast: Forecast = Forecast {}) -> Picture {
@@ -135,7 +162,17 @@ pub fn Guard.ghost(self, forecast: Forecast = Forecast {}) -> Picture {
 
 // Counts more frames of what's on the screen now, in constant time. Count the frames that have
 // passed before any call that changes the screen.
-pub fn Guard.advance(edit self, frames: Frames) fails TooManyFrames { @ledger.advance(frames) }
+pub fn Guard.advance(edit self, frames: Frames) fails TooManyFrames {
+  spec counted = if succeeds { frames } else { 0 }
+
+  claim fails == ((old self).frames() + frames > max_frames)
+  claim @frames() == (old self).frames() + counted and @screen() == (old self).screen()
+  claim every spot: Subpixel {
+    @wear(spot) == (old self).wear(spot) + wear_from(@screen().level(spot), counted)
+  }
+
+  @ledger.advance(frames)
+}
 
 // Adjusts each element's brightness, and moves it to the nearby place that spreads the wear best.
 // Returns the parts of the screen that it redrew. During a session it does nothing.
@@ -205,6 +242,10 @@ fn Guard.redraw(edit self, part: Rect) {
   for index, place in @layout.places { paint(edit canvas, part, @sprites[index], place) }
   @ledger.draw(canvas, part.corner())
 }
+
+pub spec fn Guard.wear(self, spot: Subpixel) -> Int { @ledger.wear(spot) }
+
+pub spec fn Guard.has_history(self, history: History) -> Bool { @ledger.has_history(history) }
 
 spec fn is_as_given(places: [Place], elements: [Element]) -> Bool {
   places.size == elements.size and every index, element in elements {

@@ -7,7 +7,7 @@
 import ./geometry { Pixels, Point, Rect }
 import ./picture {
   Picture, Rgb, Subpixel, along_row, already_shows, channels, copy_part, index_is_in_range,
-  run_is_contiguous,
+  run_is_contiguous, subpixel_at,
 }
 
 // Tiles are wide, so that settling one runs along memory.
@@ -178,7 +178,7 @@ fn tile_count(screen: Picture) -> Int {
 }
 
 pub fn Ledger.history(self) -> History {
-  claim @has_history(result)
+  claim @has_history(result) and result.is_possible(@screen)
 
   row_size = @screen.width * channels
   var totals = List.filled(@settled.size, 0)
@@ -189,6 +189,10 @@ pub fn Ledger.history(self) -> History {
 
     proof run_is_contiguous(@screen, 0, y, @screen.width)
     @read_row(0, y, edit totals[y * row_size..(y + 1) * row_size])
+  }
+
+  prove every at, total in totals { 0 <= total <= @frames * full_glow } by {
+    index_is_in_range(@screen, subpixel_at(@screen, at))
   }
 
   History { width: @screen.width, height: @screen.height, frames: @frames, totals }

@@ -197,6 +197,15 @@ spec fn is_copied_above(
   }
 }
 
+// Every level belongs to a subpixel, so a claim about all the subpixels leaves none out.
+pub spec fn subpixel_at(picture: Picture, index: Int) -> Subpixel {
+  require 0 <= index < picture.levels.size
+  claim picture.has(result) and result.index(picture.width) == index
+
+  pixel = index / channels
+  Subpixel { x: pixel % picture.width, y: pixel / picture.width, channel: index % channels }
+}
+
 pub proof fn index_is_in_range(picture: Picture, spot: Subpixel) {
   require picture.has(spot)
   claim 0 <= spot.index(picture.width) < picture.levels.size
