@@ -13,7 +13,10 @@ import ./src/layout { Layout }
 import ./src/ledger { Ledger, max_frames, wear_from }
 import ./src/picture
 import ./src/shifting { best_corner }
-import ./src/sprite { paint }
+import ./src/sprite
+import ./src/welcome {
+  a_change_is_local, has_places, is_same_outside, is_welcome_level, is_welcome_outside, redraw,
+}
 
 pub type Pixels = geometry.Pixels
 pub type Point = geometry.Point
@@ -69,12 +72,13 @@ pub type Guard {
   pub readonly is_in_session: Bool = false,
 }
   // The layout's rules are about the real screen and the real sprites.
-  claim @layout.screen == @background.bounds() and @sprites.size == @places().size
-  claim every index, place in @places() {
-    place.bounds == @sprites[index].bounds_at(place.bounds.corner())
-  }
+  claim @layout.screen == @background.bounds() and @screen().bounds() == @background.bounds()
+  claim has_places(@sprites, @places())
 
-  claim @screen().bounds() == @background.bounds()
+  // Outside a session, the screen shows the elements just as `places` reports them.
+  claim every spot: Subpixel {
+    if not @is_in_session and @background.has(spot) { @shows_welcome_at(spot) }
+  }
 
   // Only `advance` changes a total, or the count of frames.
   claim every method except [advance] { @ledger.has_same_wear(old @ledger) }
@@ -114,16 +118,10 @@ pub fn Guard.resume(take background: Picture, elements: [Element], take history:
 fn start(take background: Picture, elements: [Element], take counted: Ledger) -> Guard {
   proved require counted.screen == background
 
-  places = elements.map(element => element.first_place())
-  var guard = Guard {
-    layout: Layout.new(background.bounds(), places),
-    sprites: elements.map(element => element.sprite),
-    ledger: counted,
-    background,
-  }
-
-  guard.redraw(guard.background.bounds())
-  guard
+  placed = Layout.new(background.bounds(), elements.map(element => element.first_place()))
+  sprites = elements.map(element => element.sprite)
+  redraw(edit counted, background.bounds(), background, sprites, placed)
+  Guard { background, sprites, layout: placed, ledger: counted }
 }
 
 // What the display should be showing. This is the picture whose frames are counted.
@@ -178,26 +176,59 @@ pub fn Guard.advance(edit self, frames: Frames) fails TooManyFrames {
 // Returns the parts of the screen that it redrew. During a session it does nothing.
 pub fn Guard.rebalance(edit self, policy: Policy = Policy {}) -> List<Rect> {
   claim if old @is_in_session { result.is_empty() and identical(self, old self) }
+  claim is_same_outside(result, @screen(), (old self).screen())
 
   if @is_in_session { return [] }
 
   var parts = List<Rect>()
   for index in 0..@sprites.size {
+    invariant has_places(@sprites, @layout.places)
+    invariant is_welcome_outside(parts, @ledger.screen, @background, @sprites, @layout.places)
+
+    spec earlier = @layout.places
     before = @layout.places[index]
-    lead = wear_lead(@ledger, @sprites[index], before)
-    brightness = next_brightness(before, lead, policy.full_dim_lead, policy.max_dim_step)
-    @layout.set_brightness(index, brightness)
-
-    // The move comes second, since which position is best depends on the brightness.
-    corner = best_corner(@layout, index, @sprites[index], @background, @ledger, policy.max_shift)
-    @layout.move(index, corner)
-
+    dim_and_move(edit @layout, index, @sprites[index], @background, @ledger, policy)
     after = @layout.places[index]
+    proof a_change_is_local(@ledger.screen, @background, @sprites, earlier, @layout.places, index)
     if after != before { parts.push(before.bounds.union(after.bounds)) }
   }
 
-  for part in parts { @redraw(part) }
+  for done, part in parts {
+    invariant @ledger.has_same_wear(old @ledger)
+    invariant is_welcome_outside(
+      parts[done..],
+      @ledger.screen,
+      @background,
+      @sprites,
+      @layout.places,
+    )
+    invariant is_same_outside(parts, @ledger.screen, old @ledger.screen)
+
+    redraw(edit @ledger, part, @background, @sprites, @layout)
+  }
+
   parts
+}
+
+fn dim_and_move(
+  edit placed: Layout,
+  index: Size,
+  graphic: Sprite,
+  background: Picture,
+  counted: Ledger,
+  policy: Policy,
+) {
+  require index < placed.places.size
+  claim placed.differs_only_at(index, old placed)
+
+  before = placed.places[index]
+  lead = wear_lead(counted, graphic, before)
+  brightness = next_brightness(before, lead, policy.full_dim_lead, policy.max_dim_step)
+  placed.set_brightness(index, brightness)
+
+  // The move comes second, since which position is best depends on the brightness.
+  corner = best_corner(placed, index, graphic, background, counted, policy.max_shift)
+  placed.move(index, corner)
 }
 
 // Hands the screen to the caller, for a customer or to blank it. The elements hold still until
@@ -233,14 +264,11 @@ pub fn Guard.end_session(edit self) {
 
   if not @is_in_session { return }
   @is_in_session = false
-  @redraw(@layout.screen)
+  redraw(edit @ledger, @layout.screen, @background, @sprites, @layout)
 }
 
-// The part is composed aside, so that the ledger only sees the pixels that end up different.
-fn Guard.redraw(edit self, part: Rect) {
-  var canvas = @background.cropped(part)
-  for index, place in @layout.places { paint(edit canvas, part, @sprites[index], place) }
-  @ledger.draw(canvas, part.corner())
+pub spec fn Guard.shows_welcome_at(self, spot: Subpixel) -> Bool {
+  is_welcome_level(@screen().level(spot), spot, @background, @sprites, @places())
 }
 
 pub spec fn Guard.wear(self, spot: Subpixel) -> Int { @ledger.wear(spot) }

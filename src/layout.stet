@@ -76,3 +76,12 @@ pub fn Layout.set_brightness(edit self, index: Size, brightness: Percent) {
 
   @places[index].brightness = brightness
 }
+
+// Nothing is different, except perhaps one element's position and brightness.
+pub spec fn Layout.differs_only_at(self, index: Size, before: Layout) -> Bool {
+  was = before.places.get(index) else return false
+  now = @places.get(index) else return false
+  moved = was.bounds.moved_to(now.bounds.corner())
+  changed = Place { ..was, bounds: moved, brightness: now.brightness }
+  @screen == before.screen and @places == before.places.with_item_at(index, changed)
+}
