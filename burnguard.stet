@@ -83,7 +83,8 @@ pub type Guard {
   // Only `advance` changes a total, or the count of frames.
   claim every method except [advance] { @ledger.has_same_wear(old @ledger) }
 
-  // No element's limits ever change.
+  // The graphics never change, and nor do any element's limits.
+  claim every method { @background == old @background and @sprites == old @sprites }
   claim every method { has_same_limits(@places(), (old self).places()) }
 
   // Nothing moves or dims while a customer is using the screen.
@@ -91,9 +92,18 @@ pub type Guard {
     if old @is_in_session { @places() == (old self).places() }
   }
 
+  // Only the caller can end a session, or change the screen during one.
+  claim every method except [end_session] {
+    if old @is_in_session { @is_in_session }
+  }
+  claim every method except [draw] {
+    if @is_in_session { @screen() == (old self).screen() }
+  }
+
 // Draws the welcome screen, which is the size of its background, with every element fully lit.
 pub fn Guard.new(take background: Picture, elements: [Element]) -> Guard fails LayoutError {
-  claim if succeeds { is_as_given(result.places(), elements) }
+  claim succeeds == can_start(background, elements)
+  claim if succeeds { result.is_as_given(background, elements) }
   claim if succeeds {
     result.frames() == 0 and every spot: Subpixel {
       if background.has(spot) { result.wear(spot) == 0 }
@@ -107,7 +117,8 @@ pub fn Guard.new(take background: Picture, elements: [Element]) -> Guard fails L
 // Like `new`, for a display that's already worn. The graphics needn't be the ones that wore it.
 pub fn Guard.resume(take background: Picture, elements: [Element], take history: History) -> Guard
     fails LayoutError | HistoryError {
-  claim if succeeds { is_as_given(result.places(), elements) }
+  claim succeeds == (can_start(background, elements) and history.is_possible(background))
+  claim if succeeds { result.is_as_given(background, elements) }
   claim if succeeds { result.has_history(history) }
   claim (fails HistoryError) == not history.is_possible(background)
 
@@ -252,6 +263,14 @@ pub DrawError is Shown {
 
 // Puts the caller's own picture on the screen, such as a keypad, so that its wear is counted too.
 pub fn Guard.draw(edit self, content: Picture, at: Point) fails DrawError {
+  claim succeeds == (@is_in_session and @screen().bounds().contains(content.bounds().moved_to(at)))
+  claim if fails { identical(self, old self) }
+  claim every spot: Subpixel {
+    if succeeds and @screen().has(spot) {
+      @screen().level(spot) == (old self).screen().level_with(content, at, spot)
+    }
+  }
+
   // Outside a session, an element could be redrawn over it at any time.
   if not @is_in_session { fail :no_session }
   if not @layout.screen.contains(content.bounds().moved_to(at)) { fail :off_screen }
@@ -275,11 +294,30 @@ pub spec fn Guard.wear(self, spot: Subpixel) -> Int { @ledger.wear(spot) }
 
 pub spec fn Guard.has_history(self, history: History) -> Bool { @ledger.has_history(history) }
 
-spec fn is_as_given(places: [Place], elements: [Element]) -> Bool {
-  places.size == elements.size and every index, element in elements {
-    places[index].bounds == element.sprite.bounds_at(element.at)
-      and places[index].area == element.area
-      and places[index].min_brightness == element.min_brightness
+pub spec fn Guard.is_as_given(self, background: Picture, elements: [Element]) -> Bool {
+  not @is_in_session and @is_made_of(background, elements) and every index, element in elements {
+    @places()[index].bounds == element.sprite.bounds_at(element.at)
+      and @places()[index].brightness == 100
+  }
+}
+
+// It has these graphics and these limits, wherever the elements have got to.
+pub spec fn Guard.is_made_of(self, background: Picture, elements: [Element]) -> Bool {
+  @background == background
+    and @places().size == elements.size
+    and every index, element in elements {
+      @sprites.get(index) == element.sprite
+        and @places()[index].area == element.area
+        and @places()[index].min_brightness == element.min_brightness
+    }
+}
+
+spec fn can_start(background: Picture, elements: [Element]) -> Bool {
+  every i, element in elements {
+    bounds = element.sprite.bounds_at(element.at)
+    background.bounds().contains(bounds) and element.area.contains(bounds) and every j in 0..i {
+      not bounds.overlaps(elements[j].sprite.bounds_at(elements[j].at))
+    }
   }
 }
 

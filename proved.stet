@@ -1,7 +1,9 @@
 // The rules as a caller would see them broken, a pixel at a time. This file is only here for its
 // proofs, and the package's users can't import it.
 
-import ./burnguard { Element, Frames, Guard, HistoryError, Picture, Point, Policy, Wear }
+import ./burnguard {
+  Color, Element, Frames, Guard, HistoryError, Picture, Pixels, Point, Policy, Wear,
+}
 
 pub proof fn no_pixel_has_two_elements(guard: Guard, x: Int, y: Int) {
   claim every i, first in guard.places() {
@@ -15,6 +17,46 @@ pub proof fn no_pixel_strays_from_its_area(guard: Guard, x: Int, y: Int) {
   claim every place in guard.places() {
     if place.bounds.has_pixel(x, y) { place.area.has_pixel(x, y) }
   }
+}
+
+pub proof fn outside_every_area_the_background_shows(
+  guard: Guard,
+  background: Picture,
+  elements: [Element],
+  x: Int,
+  y: Int,
+) {
+  require guard.is_made_of(background, elements), not guard.is_in_session
+  require every element in elements { not element.area.has_pixel(x, y) }
+  claim guard.screen().color_at(x, y) == background.color_at(x, y)
+}
+
+// Each solid pixel of an element is on the screen, no dimmer than the element's minimum and no
+// brighter than it was drawn. Here x and y are in the sprite.
+pub proof fn no_element_is_hidden_or_too_dim(
+  guard: Guard,
+  background: Picture,
+  elements: [Element],
+  index: Size,
+  x: Pixels,
+  y: Pixels,
+) {
+  require guard.is_made_of(background, elements), not guard.is_in_session, index < elements.size
+  require elements[index].sprite.opacities.color_at(x, y)
+    == Color { red: 255, green: 255, blue: 255 }
+
+  spec bounds = guard.places()[index].bounds
+  spec least = elements[index].min_brightness
+
+  claim elements[index].sprite.colors.color_at(x, y) is some(drawn)
+    and guard.screen().color_at(bounds.x + x, bounds.y + y) is some(shown)
+    and is_lit(shown.red, drawn.red, least)
+    and is_lit(shown.green, drawn.green, least)
+    and is_lit(shown.blue, drawn.blue, least)
+}
+
+spec fn is_lit(shown: Int, drawn: Int, least_percent: Int) -> Bool {
+  shown <= drawn and shown * 100 >= drawn * least_percent
 }
 
 pub type Call =
