@@ -230,6 +230,7 @@ fn dim_and_move(
   policy: Policy,
 ) {
   require index < placed.places.size
+  proved require placed.screen == counted.screen.bounds()
   claim placed.differs_only_at(index, old placed)
 
   before = placed.places[index]

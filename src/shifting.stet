@@ -17,6 +17,7 @@ pub fn best_corner(
   ledger: Ledger,
   max_shift: Pixels,
 ) -> Point {
+  proved require layout.screen == ledger.screen.bounds()
   claim layout.allows(index, result)
 
   place = layout.places[index]
