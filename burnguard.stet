@@ -12,7 +12,8 @@ import ./src/ghost { render_ghost }
 import ./src/layout { Layout }
 import ./src/ledger { Ledger, max_frames, wear_from }
 import ./src/picture
-import ./src/shifting { best_corner }
+import ./src/plain_score { Trial }
+import ./src/shifting { best_corner, is_near }
 import ./src/sprite
 import ./src/welcome {
   a_change_is_local, has_places, is_same_outside, is_welcome_level, is_welcome_outside, redraw,
@@ -188,12 +189,24 @@ pub fn Guard.advance(edit self, frames: Frames) fails TooManyFrames {
 pub fn Guard.rebalance(edit self, policy: Policy = Policy {}) -> List<Rect> {
   claim if old @is_in_session { result.is_empty() and identical(self, old self) }
   claim is_same_outside(result, @screen(), (old self).screen())
+  claim every i, was in (old self).places() {
+    is_good_step(was, @places()[i], @sprites[i], @background, old @ledger, policy)
+  }
 
   if @is_in_session { return [] }
 
   var parts = List<Rect>()
   for index in 0..@sprites.size {
     invariant has_places(@sprites, @layout.places)
+    invariant every i, was in (old self).places() {
+      now = @layout.places[i]
+      if i < index {
+        is_good_step(was, now, @sprites[i], @background, @ledger, policy)
+      } else {
+        now == was
+      }
+    }
+
     invariant is_welcome_outside(parts, @ledger.screen, @background, @sprites, @layout.places)
 
     spec earlier = @layout.places
@@ -231,7 +244,17 @@ fn dim_and_move(
 ) {
   require index < placed.places.size
   proved require placed.screen == counted.screen.bounds()
+  proved require placed.places[index].bounds
+    == graphic.bounds_at(placed.places[index].bounds.corner())
   claim placed.differs_only_at(index, old placed)
+  claim is_good_step(
+    (old placed).places[index],
+    placed.places[index],
+    graphic,
+    background,
+    counted,
+    policy,
+  )
 
   before = placed.places[index]
   lead = wear_lead(counted, graphic, before)
@@ -311,6 +334,22 @@ pub spec fn Guard.is_made_of(self, background: Picture, elements: [Element]) -> 
         and @places()[index].area == element.area
         and @places()[index].min_brightness == element.min_brightness
     }
+}
+
+// It keeps to the policy, and only moves to a place that scores better, at the new brightness.
+spec fn is_good_step(
+  was: Place,
+  now: Place,
+  graphic: Sprite,
+  background: Picture,
+  counted: Ledger,
+  policy: Policy,
+) -> Bool {
+  trial = Trial { ledger: counted, background, sprite: graphic, brightness: now.brightness }
+  (from, to) = (was.bounds.corner(), now.bounds.corner())
+  (now.brightness - was.brightness).abs() <= policy.max_dim_step
+    and is_near(to, from, policy.max_shift)
+    and (to == from or trial.score(to) < trial.score(from))
 }
 
 spec fn can_start(background: Picture, elements: [Element]) -> Bool {

@@ -4,6 +4,7 @@ import ./geometry { Pixels, Point, Rect }
 import ./layout { Layout }
 import ./ledger { Ledger }
 import ./picture { Picture }
+import ./plain_score { Trial }
 import ./scoring { Patch }
 import ./sprite { Sprite }
 
@@ -18,12 +19,29 @@ pub fn best_corner(
   max_shift: Pixels,
 ) -> Point {
   proved require layout.screen == ledger.screen.bounds()
-  claim layout.allows(index, result)
+  proved require index < layout.places.size
+  proved require layout.places[index].bounds
+    == sprite.bounds_at(layout.places[index].bounds.corner())
+  spec start = layout.places[index].bounds.corner()
+  spec trial = Trial { ledger, background, sprite, brightness: layout.places[index].brightness }
+
+  claim layout.allows(index, result) and is_near(result, start, max_shift)
+  claim result == start or trial.score(result) < trial.score(start)
+  claim every other: Point {
+    if layout.allows(index, other) and is_near(other, start, max_shift) {
+      trial.score(result) <= trial.score(other)
+    }
+  }
 
   place = layout.places[index]
   here = place.bounds.corner()
   window = place.bounds.grown(max_shift, layout.screen).intersection(place.area) else return here
   corners = corners_within(window, place.bounds).filter(corner => layout.allows(index, corner))
+  prove every corner: Point {
+    corners.has(corner) == (layout.allows(index, corner) and is_near(corner, here, max_shift))
+  }
+
+  prove corners.has(here)
   if corners == [here] { return here }
 
   // allow(slow-guard): checking a corner costs next to nothing beside scoring it.
@@ -33,12 +51,31 @@ pub fn best_corner(
 }
 
 fn corners_within(window: Rect, bounds: Rect) -> List<Point> {
+  claim every corner: Point {
+    result.has(corner) == window.contains(bounds.moved_to(corner))
+  }
+
   var corners = List<Point>()
-  for y in window.y..=window.bottom() - bounds.height {
-    for x in window.x..=window.right() - bounds.width { corners.push(Point { x, y }) }
+  for y in window.y..window.bottom() - bounds.height + 1 {
+    invariant every corner: Point {
+      corners.has(corner) == (window.contains(bounds.moved_to(corner)) and corner.y < y)
+    }
+
+    for x in window.x..window.right() - bounds.width + 1 {
+      invariant every corner: Point {
+        is_done = corner.y < y or (corner.y == y and corner.x < x)
+        corners.has(corner) == (window.contains(bounds.moved_to(corner)) and is_done)
+      }
+
+      corners.push(Point { x, y })
+    }
   }
 
   corners
 }
 
 fn squared_distance(a: Point, b: Point) -> Int { (a.x - b.x).pow(2) + (a.y - b.y).pow(2) }
+
+pub spec fn is_near(a: Point, b: Point, max_shift: Int) -> Bool {
+  (a.x - b.x).abs() <= max_shift and (a.y - b.y).abs() <= max_shift
+}
