@@ -213,12 +213,13 @@ pub fn Guard.rebalance(edit self, policy: Policy = Policy {}) -> List<Rect> {
     before = @layout.places[index]
     dim_and_move(edit @layout, index, @sprites[index], @background, @ledger, policy)
     after = @layout.places[index]
+
+    // Only a part that covers the old place and the new one has to be redrawn.
     proof a_change_is_local(@ledger.screen, @background, @sprites, earlier, @layout.places, index)
     if after != before { parts.push(before.bounds.union(after.bounds)) }
   }
 
   for done, part in parts {
-    invariant @ledger.has_same_wear(old @ledger)
     invariant is_welcome_outside(
       parts[done..],
       @ledger.screen,
@@ -226,7 +227,6 @@ pub fn Guard.rebalance(edit self, policy: Policy = Policy {}) -> List<Rect> {
       @sprites,
       @layout.places,
     )
-    invariant is_same_outside(parts, @ledger.screen, old @ledger.screen)
 
     redraw(edit @ledger, part, @background, @sprites, @layout)
   }

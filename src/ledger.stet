@@ -187,7 +187,6 @@ pub fn Ledger.history(self) -> History {
       if @screen.has(spot) and spot.y < y { totals.get(spot.index(@screen.width)) == @wear(spot) }
     }
 
-    proof run_is_contiguous(@screen, 0, y, @screen.width)
     @read_row(0, y, edit totals[y * row_size..(y + 1) * row_size])
   }
 
@@ -222,10 +221,6 @@ pub fn Ledger.draw(edit self, picture: Picture, at: Point) {
 
   target = picture.bounds().moved_to(at)
   for row in target.y / tile_height..target.bottom().ceil_div(tile_height) {
-    invariant @has_same_wear(old self)
-    invariant @has_settled_only_changes(old self)
-    invariant is_drawn_up_to(0, row, @screen, old @screen, picture, at)
-
     for column in target.x / tile_width..target.right().ceil_div(tile_width) {
       invariant @has_same_wear(old self)
       invariant @has_settled_only_changes(old self)
@@ -278,7 +273,6 @@ fn Ledger.settle(edit self, tile: Rect) {
       }
     }
 
-    proof run_is_contiguous(@screen, tile.x, y, tile.width)
     levels = @screen.row(tile.x, y, tile.width)
     start = @screen.offset(tile.x, y)
     prove every at in 0..levels.size {
@@ -317,7 +311,6 @@ pub fn Ledger.read_row(self, x: Pixels, y: Pixels, edit totals: [Int]) {
     right = min(end, (column + 1) * tile_width)
     owed_frames = @frames - @settled_at[@tile_index(left, y)]
     levels = @screen.row(left, y, right - left)
-    proof run_is_contiguous(@screen, left, y, right - left)
     prove every at in (left - x) * channels..(right - x) * channels {
       totals[at] + owed_frames * full_glow <= @frames * full_glow
     } by {

@@ -143,7 +143,6 @@ pub fn already_shows(screen: Picture, part: Rect, picture: Picture, at: Point) -
       }
     }
 
-    proof run_is_contiguous(screen, part.x, y, part.width)
     proof run_is_contiguous(picture, part.x - at.x, y - at.y, part.width)
     shown = screen.row(part.x, y, part.width)
     wanted = picture.row(part.x - at.x, y - at.y, part.width)
@@ -171,9 +170,6 @@ pub fn copy_part(edit screen: Picture, part: Rect, picture: Picture, at: Point) 
 
   spec before = screen
   screen.edit_rows(part, (y, edit levels) => {
-    invariant screen.bounds() == before.bounds()
-    invariant is_copied_above(y, screen, before, part, picture, at)
-
     proof run_is_contiguous(before, part.x, y, part.width)
     proof run_is_contiguous(picture, part.x - at.x, y - at.y, part.width)
     levels.copy_from(picture.row(part.x - at.x, y - at.y, part.width))

@@ -91,9 +91,6 @@ pub fn Patch.scores(self, sprite: Sprite, brightness: Percent, corners: [Point])
 
   // Rows are outermost, so that the few rows of wear that the corners share stay in the cache.
   for y in 0..sprite.colors.height {
-    invariant scores.size == corners.size
-    invariant every i, corner in corners { scores[i] == trial.score_above(corner, y) }
-
     opacities = sprite.opacities.row(0, y, width)
 
     // The clear ends of a row add nothing.

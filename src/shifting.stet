@@ -57,10 +57,6 @@ fn corners_within(window: Rect, bounds: Rect) -> List<Point> {
 
   var corners = List<Point>()
   for y in window.y..window.bottom() - bounds.height + 1 {
-    invariant every corner: Point {
-      corners.has(corner) == (window.contains(bounds.moved_to(corner)) and corner.y < y)
-    }
-
     for x in window.x..window.right() - bounds.width + 1 {
       invariant every corner: Point {
         is_done = corner.y < y or (corner.y == y and corner.x < x)

@@ -22,8 +22,6 @@ pub fn Sprite.from_rgba(width: Pixels, height: Pixels, bytes: [u8]) -> Sprite fa
 
   var colors = List<u8>(), opacities = List<u8>()
   for index in 0..width * height {
-    invariant colors.size == index * channels and is_unpacked(colors, opacities, bytes)
-
     pixel = bytes[index * 4..][..4]
     colors.extend(pixel[..channels])
     opacities.grow_by(channels, pixel[channels])

@@ -51,7 +51,6 @@ pub fn redraw(
 
   var canvas = background.cropped(part)
   for index, place in layout.places {
-    invariant canvas.width == part.width and canvas.height == part.height
     invariant every spot: Subpixel {
       level = canvas.level(spot.relative_to(part.x, part.y))
       if spot.is_in(part) {
