@@ -139,6 +139,31 @@ test "a dot that dims below its background stays on the pixel that it wore, and 
   }
 }
 
+test "by default, an element dims 1% at a time, and reaches its minimum after 500 hours" {
+  dot = Element { ..block(rect(2, 2, 1, 1), rect(2, 2, 1, 1)), min_brightness: 96 }
+  (hours, brightnesses) = each((499, [99, 98, 97, 97]), (500, [99, 98, 97, 96]))
+  var guard = Guard.new(Picture.filled(5, 5, gray(0)), [dot])
+  guard.advance(hours * 3600 * 60)
+  for brightness in brightnesses {
+    _ = guard.rebalance()
+    expect guard.places()[0].brightness == brightness
+  }
+}
+
+test "on a slope of wear, a dot goes 2 pixels by default, or to the end of the longest screen" {
+  screen = each(rect(0, 0, 65_535, 1), rect(0, 0, 1, 65_535))
+  totals = List.filled_by(65_535 * 3, at => 65_535 - at / 3)
+  slope = History { width: screen.width, height: screen.height, frames: 2, totals }
+  black = Picture.filled(screen.width, screen.height, gray(0))
+  var guard = Guard.resume(black, [block(rect(0, 0, 1, 1), screen)], slope)
+  _ = guard.rebalance()
+  expect guard.screen().levels.find(255) == 2 * 3
+
+  guard.advance(1)
+  _ = guard.rebalance(Policy { max_shift: 65_535 })
+  expect guard.screen().levels.find(255) == 65_534 * 3 and guard.rebalance().is_empty()
+}
+
 test "rebalancing makes the ghost fainter" {
   var guarded = lone_dot(), unguarded = lone_dot()
   for _ in 0..50 {
