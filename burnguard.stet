@@ -10,7 +10,7 @@ import ./src/dimming { next_brightness, wear_lead }
 import ./src/geometry
 import ./src/ghost { render_ghost }
 import ./src/layout { Layout }
-import ./src/ledger { Ledger, max_frames, wear_from }
+import ./src/ledger { Ledger, changes_add_up, max_frames, wear_from }
 import ./src/picture
 import ./src/plain_score { Trial }
 import ./src/shifting { best_corner, is_near }
@@ -83,6 +83,9 @@ pub type Guard {
 
   // Only `advance` changes a total, or the count of frames.
   claim every method except [advance] { @ledger.has_same_wear(old @ledger) }
+
+  // No call settles a tile that it leaves looking the same, as erasing and then repainting would.
+  claim every method { @ledger.has_settled_only_changes(old @ledger) }
 
   // The graphics never change, and nor do any element's limits.
   claim every method { @background == old @background and @sprites == old @sprites }
@@ -228,7 +231,17 @@ pub fn Guard.rebalance(edit self, policy: Policy = Policy {}) -> List<Rect> {
       @layout.places,
     )
 
+    invariant @ledger.has_settled_only_changes(old @ledger)
+    invariant every spot: Subpixel {
+      level = @ledger.screen.level(spot)
+      if @background.has(spot) and level != (old @ledger).screen.level(spot) {
+        is_welcome_level(level, spot, @background, @sprites, @layout.places)
+      }
+    }
+
+    spec so_far = @ledger
     redraw(edit @ledger, part, @background, @sprites, @layout)
+    proof changes_add_up(old @ledger, so_far, @ledger)
   }
 
   parts

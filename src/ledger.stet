@@ -65,7 +65,7 @@ pub spec fn Ledger.has_same_wear(self, other: Ledger) -> Bool {
   }
 }
 
-spec fn Ledger.has_settled_only_changes(self, before: Ledger) -> Bool {
+pub spec fn Ledger.has_settled_only_changes(self, before: Ledger) -> Bool {
   every spot: Subpixel {
     if @screen.has(spot) and not @has_same_account(before, spot) {
       tile_differs(@screen, before.screen, spot.x / tile_width, spot.y / tile_height)
@@ -396,4 +396,18 @@ proof fn tiles_are_apart(width: Int, x: Int, y: Int) {
         == (spot.x / tile_width == x / tile_width and spot.y / tile_height == y / tile_height)
     }
   }
+}
+
+// If a second call leaves alone what the first one changed, the two settle no tile needlessly.
+pub proof fn changes_add_up(first: Ledger, second: Ledger, third: Ledger) {
+  require second.screen.bounds() == third.screen.bounds()
+  require second.has_settled_only_changes(first), third.has_settled_only_changes(second)
+  require every spot: Subpixel {
+    level = second.screen.level(spot)
+    if second.screen.has(spot) {
+      level == first.screen.level(spot) or level == third.screen.level(spot)
+    }
+  }
+
+  claim third.has_settled_only_changes(first)
 }

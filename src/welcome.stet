@@ -39,7 +39,7 @@ pub fn redraw(
   layout: Layout,
 ) {
   proved require has_places(sprites, layout.places)
-  claim ledger.has_same_wear(old ledger)
+  claim ledger.has_same_wear(old ledger) and ledger.has_settled_only_changes(old ledger)
   claim every spot: Subpixel {
     level = ledger.screen.level(spot)
     if spot.is_in(part) {
