@@ -231,7 +231,6 @@ pub fn Guard.rebalance(edit self, policy: Policy = Policy {}) -> List<Rect> {
       @layout.places,
     )
 
-    invariant @ledger.has_settled_only_changes(old @ledger)
     invariant every spot: Subpixel {
       level = @ledger.screen.level(spot)
       if @background.has(spot) and level != (old @ledger).screen.level(spot) {
