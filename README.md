@@ -71,21 +71,45 @@ welcome screen and both ghost images as PPM files.
 
 ## What's proved
 
-These are about the positions and brightnesses that `places()` reports, after any calls that return.
+These hold for any screen and any elements, after any calls that return. The claims are in
+burnguard.stet and src/layout.stet, and proved.stet restates the main ones a pixel at a time.
 
-- No two elements share a pixel.
-- Each element stays on the screen and inside the area that it was given.
-- No element's brightness is below the minimum that it was given.
+**Wear**
+- `wear_at` and `history` give exactly what counting every frame of `screen()` would, and no total
+  overflows. `advance` counts all of its frames, or fails and counts none if they'd pass the limit.
+- `resume` never refuses a Guard's own history for a screen of that size, and keeps its totals.
+- A call on a Guard settles a tile only if it leaves one of that tile's pixels different.
+
+**The welcome screen**
+- No two elements share a pixel. Each stays on the screen, inside the area that it was given, and
+  at or above its minimum brightness. `new` accepts every layout that starts that way.
+- Outside a session, `screen()` is exactly the given background with each sprite blended over it,
+  where and as bright as `places()` reports. So no solid pixel is hidden, or below its minimum.
+- `rebalance` reports every pixel that it changes, and keeps within the policy's steps.
+- An element only moves to a place that scores better than staying, at the brightness that it's then
+  shown at. A score is the sum of the glow that it adds to each subpixel times the wear there, with
+  the wear rounded as NOTES.md says.
+
+**Sessions**
 - No call moves or dims an element during a session, and `rebalance` then changes nothing at all.
+- Only `end_session` ends a session, and until then only `draw` changes the screen. It accepts any
+  picture that fits, and changes just the pixels under it to that picture's.
+
+The proofs stop at `screen()`. They can't know that you send it to the display, count the right
+number of frames, or begin a session when a customer arrives. They say nothing of time or memory.
 
 ## What's only tested
 
-- The wear totals equal a count of every frame, and a tile is settled only when one of its pixels
-  changes. Random runs compare both with a plain model.
-- The screen shows each element at its reported position and brightness, and `rebalance` reports
-  every pixel that it changes.
-- Every move shifts glow onto less worn pixels, and keeps within the policy's step.
-- When elements dim, what the ghost looks like, and resuming from a history.
+- That `rebalance` does move an element when it could do better, and how ties are broken. The search
+  is proved to find the best score in reach, but that `rebalance` follows it is tested.
+- When an element dims or brightens, and by how much. Random runs compare each choice of brightness
+  and position with a plain search.
+- The ghost image, against its formula in double precision.
+- That many small moves add up to more even wear and a fainter ghost, in a few examples.
+- The defaults of `Policy` and `Forecast`, which case of an error is given, and making a `Picture`.
 
-Indexes and ranges are checked at run time. A number outside its type, such as a negative count of
-frames or a coordinate over 65,535, is a panic.
+## What's checked at run time
+
+No call is proved not to panic. Indexes, ranges and sums that the compiler can't prove safe are
+checked as they run. A number outside its type, such as a negative count of frames or a coordinate
+over 65,535, is a panic.
