@@ -35,6 +35,38 @@ test "each element dims and moves just as a plain search says" (seed: u32, is_fl
   }
 }
 
+test "dimming never makes an element burn in faster" (seed: u32, is_flat: Bool) {
+  set_time_limit(120s)
+  var rng = random.new(seed)
+  (width, height) = (rng.below(9), rng.below(7))
+  background = if is_flat { flat(edit rng, width, height) } else { noise(edit rng, width, height) }
+  elements = scattered_elements(edit rng, background.bounds(), is_flat)
+  totals = List.filled_by(width * height * 3, _ => rng.below(500_000))
+  var guard = Guard.resume(background, elements, History { width, height, frames: 10, totals })
+  for _ in 0..6 {
+    before = guard
+    _ = guard.rebalance(Policy { max_shift: 0, max_dim_step: rng.below(101), full_dim_lead: 1 })
+    for index, place in guard.places() {
+      if place.brightness < before.places()[index].brightness {
+        expect burn_rate(guard, background, place.bounds)
+          <= burn_rate(before, background, place.bounds)
+      }
+    }
+
+    guard.advance(rng.below(100))
+  }
+}
+
+// How far the next frame's wear in a part is from what the background gives, as a sum of squares.
+fn burn_rate(take guard: Guard, background: Picture, part: Rect) -> Int {
+  panel = Panel { background, totals: guard.history().totals }
+  guard.advance(1)
+  after = guard.history().totals
+  panel.subpixels_where((x, y) => covers(part, x, y)).sum(at => {
+    (after[at] - panel.totals[at] - Int(background.levels[at]).pow(2)).pow(2)
+  })
+}
+
 fn flat(edit rng: Rng, width: Int, height: Int) -> Picture {
   Picture.filled(width, height, gray(u8(rng.below(256))))
 }
