@@ -27,7 +27,9 @@
   rule 7 can't see a difference of under about four frames of white. The totals stay exact.
 - Brightness is a percentage of a sprite's levels, rounded up. It doesn't change the opacity.
 - An element dims only while its pixels are more worn than those just outside its area, and
-  brightens again if those catch up. So dark lettering on a light background stays as it is.
+  brightens again if those catch up. If its area is the whole screen, the screen's edge stands in.
+- A step of dimming is halved, perhaps to nothing, until it adds no contrast between the element and
+  the background that it covers. So dark lettering on a light background stays as it is.
 - To blank the screen at night, begin a session and draw black. `draw` fails outside a session.
 - A history holds only the wear. After a restart, elements start where they're given, fully lit.
 - `advance` fails, and counts nothing, past 74,000 years of frames at 60 a second.

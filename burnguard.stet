@@ -6,7 +6,7 @@
 
 pub module
 
-import ./src/dimming { next_brightness, wear_lead }
+import ./src/dimming { next_brightness, wear_lead, without_more_contrast }
 import ./src/geometry
 import ./src/ghost { render_ghost }
 import ./src/layout { Layout }
@@ -62,6 +62,7 @@ pub data Policy {
   max_dim_step: Percent = 1,
   // An element is dimmed all the way once its pixels have worn this many frames of white more than
   // those around its area, and in proportion before that. The default is 500 hours at 60 a second.
+  // It stops sooner if dimming would add to its contrast with the background.
   full_dim_lead: Frames = 500 * 3600 * 60,
 }
 
@@ -270,8 +271,8 @@ fn dim_and_move(
 
   before = placed.places[index]
   lead = wear_lead(counted, graphic, before)
-  brightness = next_brightness(before, lead, policy.full_dim_lead, policy.max_dim_step)
-  placed.set_brightness(index, brightness)
+  wanted = next_brightness(before, lead, policy.full_dim_lead, policy.max_dim_step)
+  placed.set_brightness(index, without_more_contrast(wanted, graphic, before, background))
 
   // The move comes second, since which position is best depends on the brightness.
   corner = best_corner(placed, index, graphic, background, counted, policy.max_shift)

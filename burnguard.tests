@@ -140,17 +140,22 @@ test "a dot that dims below its background stays on the pixel that it wore, and 
 }
 
 test "lettering on a light button doesn't dim away from it, though the page around is dark" {
-  // No whole percentage of 160 is nearer to 150 than 149 is.
-  (ink, button, final_ink) = each((u8(120), u8(255), u8(120)), (u8(160), u8(150), u8(149)))
+  // No whole percentage of 160 is nearer to 150 than 149 is. A long step may go past it.
+  (ink, button, max_dim_step, final_ink) = each(
+    (u8(120), u8(255), 1, u8(120)),
+    (u8(120), u8(255), 100, u8(120)),
+    (u8(160), u8(150), 1, u8(149)),
+    (u8(160), u8(150), 100, u8(143)),
+  )
+
   area = rect(1, 1, 3, 3)
   var page = Picture.filled(5, 5, gray(0))
   page.edit_rows(area, (_, edit row) => row.fill(button))
   var guard =
     Guard.new(page, [Element { ..block(rect(2, 2, 1, 1), area, ink), min_brightness: 40 }])
-  policy = Policy { max_dim_step: each(1, 100) }
   for _ in 0..100 {
     guard.advance(1000 * 3600 * 60)
-    _ = guard.rebalance(policy)
+    _ = guard.rebalance(Policy { max_dim_step })
   }
 
   bounds = guard.places()[0].bounds

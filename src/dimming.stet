@@ -1,14 +1,15 @@
 // Chooses how bright an element should be.
 //
 // A ghost is a difference in wear between an element's pixels and their surroundings. So an element
-// dims as its pixels get ahead of those around its area, and brightens if those catch up. One
-// that's darker than its surroundings stays lit, since dimming would only deepen its ghost.
+// dims as its pixels get ahead of those around its area, and brightens if those catch up. But the
+// background inside the area may be lighter than they are, as a button is. So an element never dims
+// further from the background that it covers, since that would only deepen its ghost.
 
 import ./geometry { Point, Rect }
 import ./layout { Percent, Place }
 import ./ledger { Frames, Ledger, full_glow, glow }
-import ./picture { channels }
-import ./sprite { Sprite, blended }
+import ./picture { Picture, channels }
+import ./sprite { Sprite, blended, paint }
 
 // The brightness falls in a straight line, from 100 with no lead to the minimum at `full_dim_lead`.
 // Returns one step toward that.
@@ -31,6 +32,40 @@ pub fn next_brightness(
   }
 
   target.clamp(place.brightness - max_step, place.brightness + max_step)
+}
+
+// Halves a step down to `wanted`, perhaps to nothing, until it adds no contrast.
+pub fn without_more_contrast(
+  wanted: Percent,
+  sprite: Sprite,
+  place: Place,
+  background: Picture,
+) -> Percent {
+  proved require place.bounds == sprite.bounds_at(place.bounds.corner())
+  claim wanted <= result <= max(wanted, place.brightness)
+
+  if wanted >= place.brightness { return wanted }
+
+  limit = contrast(sprite, place, background)
+  var step = place.brightness - wanted
+  while step > 0 {
+    brightness = place.brightness - step
+    if contrast(sprite, Place { ..place, brightness }, background) <= limit { return brightness }
+    step /= 2
+  }
+
+  place.brightness
+}
+
+// How far an element's glow is from that of the background that it covers, as a sum of squares.
+fn contrast(sprite: Sprite, place: Place, background: Picture) -> i128 {
+  proved require place.bounds == sprite.bounds_at(place.bounds.corner())
+
+  behind = background.cropped(place.bounds)
+  var shown = copy behind, sum = i128(0)
+  paint(edit shown, place.bounds, sprite, place)
+  for at, level in shown.levels { sum += (Int(glow(level)) - glow(behind.levels[at])).pow(2) }
+  sum
 }
 
 // How far the subpixels under an element have worn ahead of its surroundings, in frames of white.

@@ -116,16 +116,30 @@ fn Panel.best_bounds(self, sprite: Sprite, places: [Place], index: Int, max_shif
   allowed[0]
 }
 
-// This is over the whole screen, with just the one sprite on it.
-fn Panel.glow_times_wear(self, sprite: Sprite, bounds: Rect, brightness: Int) -> Int {
-  var levels = copy @background.levels, sum = 0
+// The whole screen's glow, with just the one sprite on it.
+fn Panel.glows(self, sprite: Sprite, bounds: Rect, brightness: Int) -> List<Int> {
+  var levels = copy @background.levels
   for at, on_screen in @subpixels_where((x, y) => covers(bounds, x, y)) {
     opacity = sprite.opacities.levels[at]
     levels[on_screen] =
       plain_level(sprite.colors.levels[at], brightness, opacity, levels[on_screen])
   }
 
-  for at, level in levels { sum += Int(level).pow(2) * @totals[at] }
+  levels.map(level => Int(level).pow(2))
+}
+
+fn Panel.glow_times_wear(self, sprite: Sprite, bounds: Rect, brightness: Int) -> Int {
+  var sum = 0
+  for at, glow in @glows(sprite, bounds, brightness) { sum += glow * @totals[at] }
+  sum
+}
+
+fn Panel.contrast(self, sprite: Sprite, bounds: Rect, brightness: Int) -> Int {
+  var sum = 0
+  for at, glow in @glows(sprite, bounds, brightness) {
+    sum += (glow - Int(@background.levels[at]).pow(2)).pow(2)
+  }
+
   sum
 }
 
@@ -142,7 +156,10 @@ fn Panel.next_brightness(self, sprite: Sprite, place: Place, policy: Policy) -> 
   full_lead = max(policy.full_dim_lead, 1)
   lead = if light == 0 { 0 } else { (weighted_lead / (light * 65_025)).clamp(0, full_lead) }
   change = 100 - (100 - place.min_brightness) * lead / full_lead - place.brightness
-  place.brightness + change.sign() * min(change.abs(), policy.max_dim_step)
+  var step = change.sign() * min(change.abs(), policy.max_dim_step)
+  before = @contrast(sprite, place.bounds, place.brightness)
+  while step < 0 and @contrast(sprite, place.bounds, place.brightness + step) > before { step /= 2 }
+  place.brightness + step
 }
 
 // The ring just outside an area, or the screen's edge if none of that ring is on the screen.
