@@ -85,6 +85,10 @@ pub fn Picture.offset(self, x: Pixels, y: Pixels) -> Int { (y * @width + x) * ch
 
 // The levels of `width` pixels in a row, from the one at x, y.
 pub fn Picture.row(self, x: Pixels, y: Pixels, width: Pixels) -> [u8] {
+  claim every at, level in result {
+    @has(along_row(x, y, at)) and level == @level(along_row(x, y, at))
+  }
+
   @levels[@offset(x, y)..][..width * channels]
 }
 
