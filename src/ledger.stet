@@ -290,6 +290,7 @@ fn Ledger.settle(edit self, tile: Rect) {
 // Fills `totals` with the wear so far of a run of pixels in one row, from the one at x, y.
 pub fn Ledger.read_row(self, x: Pixels, y: Pixels, edit totals: [Int]) {
   require totals.size % channels == 0, x + totals.size / channels <= @screen.width
+  require y < @screen.height
   claim every spot: Subpixel {
     if @screen.has(spot) and spot.y == y and x <= spot.x < x + totals.size / channels {
       totals[(spot.x - x) * channels + spot.channel] == @wear(spot)

@@ -80,11 +80,16 @@ pub fn Picture.color_at(self, x: Int, y: Int) -> Color? {
   Color { red: @levels[at], green: @levels[at + 1], blue: @levels[at + 2] }
 }
 
-// Where a pixel's red level is in `levels`.
-pub fn Picture.offset(self, x: Pixels, y: Pixels) -> Int { (y * @width + x) * channels }
+// Where a pixel's red level is in `levels`, or where its row ends if x is the width.
+pub fn Picture.offset(self, x: Pixels, y: Pixels) -> Int {
+  require x <= @width, y < @height
+
+  (y * @width + x) * channels
+}
 
 // The levels of `width` pixels in a row, from the one at x, y.
 pub fn Picture.row(self, x: Pixels, y: Pixels, width: Pixels) -> [u8] {
+  require x + width <= @width, y < @height
   claim every at, level in result {
     @has(along_row(x, y, at)) and level == @level(along_row(x, y, at))
   }
@@ -213,7 +218,7 @@ pub proof fn index_is_in_range(picture: Picture, spot: Subpixel) {
 
 // The levels of a run of pixels in one row are next to each other, with no others among them.
 pub proof fn run_is_contiguous(picture: Picture, x: Pixels, y: Pixels, width: Int) {
-  require 0 <= width, x + width <= picture.width
+  require 0 <= width, x + width <= picture.width, y < picture.height
   claim every spot: Subpixel {
     if picture.has(spot) {
       if spot.y == y {
