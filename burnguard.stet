@@ -97,7 +97,13 @@ pub type Guard {
     if old @is_in_session { @places() == (old self).places() }
   }
 
-  // Only the caller can end a session, or change the screen during one.
+  // Only `rebalance` moves or dims an element, so its rules cover every step.
+  claim every method except [rebalance] { @places() == (old self).places() }
+
+  // Only the caller can begin a session, end one, or change the screen during one.
+  claim every method except [begin_session] {
+    if @is_in_session { old @is_in_session }
+  }
   claim every method except [end_session] {
     if old @is_in_session { @is_in_session }
   }
