@@ -203,6 +203,11 @@ pub fn Guard.rebalance(edit self, policy: Policy = Policy {}) -> List<Rect> {
     is_good_step(was, @places()[i], @sprites[i], @background, old @ledger, policy)
   }
 
+  claim every i, graphic in @sprites {
+    @is_in_session
+      or is_best_step(i, (old self).places(), @places(), graphic, @background, old @ledger, policy)
+  }
+
   if @is_in_session { return [] }
 
   var parts = List<Rect>()
@@ -215,6 +220,18 @@ pub fn Guard.rebalance(edit self, policy: Policy = Policy {}) -> List<Rect> {
       } else {
         now == was
       }
+    }
+
+    invariant every i in 0..index {
+      is_best_step(
+        i,
+        (old self).places(),
+        @layout.places,
+        @sprites[i],
+        @background,
+        @ledger,
+        policy,
+      )
     }
 
     invariant is_welcome_outside(parts, @ledger.screen, @background, @sprites, @layout.places)
@@ -262,13 +279,23 @@ fn dim_and_move(
   policy: Policy,
 ) {
   require index < placed.places.size
-  proved require placed.screen == counted.screen.bounds()
+  proved require placed.screen == counted.screen.bounds() and placed.screen == background.bounds()
   proved require placed.places[index].bounds
     == graphic.bounds_at(placed.places[index].bounds.corner())
   claim placed.differs_only_at(index, old placed)
   claim is_good_step(
     (old placed).places[index],
     placed.places[index],
+    graphic,
+    background,
+    counted,
+    policy,
+  )
+
+  claim is_best_step(
+    index,
+    (old placed).places,
+    placed.places,
     graphic,
     background,
     counted,
@@ -282,7 +309,13 @@ fn dim_and_move(
 
   // The move comes second, since which position is best depends on the brightness.
   corner = best_corner(placed, index, graphic, background, counted, policy.max_shift)
+  spec unmoved = placed
   placed.move(index, corner)
+  prove every other: Point {
+    if is_free(index, other, (old placed).places, placed.places, background.bounds()) {
+      unmoved.allows(index, other)
+    }
+  }
 }
 
 // Hands the screen to the caller, for a customer or to blank it. The elements hold still until
@@ -369,6 +402,37 @@ spec fn is_good_step(
   (now.brightness - was.brightness).abs() <= policy.max_dim_step
     and is_near(to, from, policy.max_shift)
     and (to == from or trial.score(to) < trial.score(from))
+}
+
+// No free place in reach scores better than the one that the element took.
+spec fn is_best_step(
+  index: Int,
+  before: [Place],
+  after: [Place],
+  graphic: Sprite,
+  background: Picture,
+  counted: Ledger,
+  policy: Policy,
+) -> Bool {
+  was = before.get(index) else return false
+  now = after.get(index) else return false
+  trial = Trial { ledger: counted, background, sprite: graphic, brightness: now.brightness }
+  every corner: Point {
+    if is_free(index, corner, before, after, background.bounds())
+        and is_near(corner, was.bounds.corner(), policy.max_shift) {
+      trial.score(now.bounds.corner()) <= trial.score(corner)
+    }
+  }
+}
+
+// Whether there's room for an element once the earlier ones have moved, and the later ones haven't.
+spec fn is_free(index: Int, corner: Point, before: [Place], after: [Place], screen: Rect) -> Bool {
+  was = before.get(index) else return false
+  bounds = was.bounds.moved_to(corner)
+  screen.contains(bounds)
+    and was.area.contains(bounds)
+    and every i, earlier in after { i >= index or not bounds.overlaps(earlier.bounds) }
+    and every i, later in before { i <= index or not bounds.overlaps(later.bounds) }
 }
 
 spec fn can_start(background: Picture, elements: [Element]) -> Bool {

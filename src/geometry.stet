@@ -28,6 +28,12 @@ pub fn Rect.contains(self, inner: Rect) -> Bool {
     }
   }
 
+  // It refuses nothing whose first and last pixels are inside.
+  claim if @has_pixel(inner.x, inner.y)
+      and @has_pixel(inner.x + inner.width - 1, inner.y + inner.height - 1) {
+    result
+  }
+
   @x <= inner.x and inner.right() <= @right() and @y <= inner.y and inner.bottom() <= @bottom()
 }
 
