@@ -6,6 +6,9 @@
 
 pub module
 
+// A panic would take a kiosk out of service, so each index, range and sum has to be proved safe.
+must not panic
+
 import ./src/dimming { next_brightness, wear_lead, without_more_contrast }
 import ./src/geometry
 import ./src/ghost { render_ghost }
@@ -234,6 +237,7 @@ pub fn Guard.rebalance(edit self, policy: Policy = Policy {}) -> List<Rect> {
       )
     }
 
+    invariant every part in parts { @layout.screen.contains(part) }
     invariant is_welcome_outside(parts, @ledger.screen, @background, @sprites, @layout.places)
 
     spec earlier = @layout.places

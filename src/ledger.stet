@@ -291,6 +291,7 @@ fn Ledger.settle(edit self, tile: Rect) {
 pub fn Ledger.read_row(self, x: Pixels, y: Pixels, edit totals: [Int]) {
   require totals.size % channels == 0, x + totals.size / channels <= @screen.width
   require y < @screen.height
+  claim every total in totals { 0 <= total <= @frames * full_glow }
   claim every spot: Subpixel {
     if @screen.has(spot) and spot.y == y and x <= spot.x < x + totals.size / channels {
       totals[(spot.x - x) * channels + spot.channel] == @wear(spot)
@@ -339,6 +340,8 @@ pub fn Ledger.wear_at(self, x: Int, y: Int) -> Wear? {
 
 // The tiles at the right and bottom edges may be cut short.
 fn Ledger.tile(self, column: Int, row: Int) -> Rect {
+  require 0 <= column <= @screen.width / tile_width, 0 <= row <= @screen.height / tile_height
+
   x = column * tile_width
   y = row * tile_height
   width = min(tile_width, @screen.width - x)

@@ -53,6 +53,8 @@ pub fn Picture.from_rgb(width: Pixels, height: Pixels, take levels: List<u8>) ->
 }
 
 pub fn Picture.filled(width: Pixels, height: Pixels, color: Color) -> Picture {
+  claim result.width == width and result.height == height
+
   pixel = [color.red, color.green, color.blue]
   levels = List.filled_by(width * height * channels, at => pixel[at % channels])
   Picture { width, height, levels }
@@ -90,6 +92,7 @@ pub fn Picture.offset(self, x: Pixels, y: Pixels) -> Int {
 // The levels of `width` pixels in a row, from the one at x, y.
 pub fn Picture.row(self, x: Pixels, y: Pixels, width: Pixels) -> [u8] {
   require x + width <= @width, y < @height
+  claim result.size == width * channels
   claim every at, level in result {
     @has(along_row(x, y, at)) and level == @level(along_row(x, y, at))
   }
@@ -123,7 +126,7 @@ pub fn Picture.cropped(self, part: Rect) -> Picture {
 }
 
 // Lets `change` edit each row of a part of the picture, and tells it the row's y.
-pub fn Picture.edit_rows(edit self, part: Rect, change: fn(Int, edit [u8])) {
+pub inline fn Picture.edit_rows(edit self, part: Rect, change: fn(Int, edit [u8])) {
   require @bounds().contains(part)
 
   for y in part.y..part.bottom() {
@@ -173,7 +176,7 @@ pub fn already_shows(screen: Picture, part: Rect, picture: Picture, at: Point) -
 
 // Draws a picture on the screen, but only in a part that it covers.
 pub fn copy_part(edit screen: Picture, part: Rect, picture: Picture, at: Point) {
-  proved require picture.bounds().moved_to(at).contains(part)
+  require screen.bounds().contains(part) and picture.bounds().moved_to(at).contains(part)
   claim screen.bounds() == (old screen).bounds()
   claim is_copied_above(part.bottom(), screen, old screen, part, picture, at)
 

@@ -18,6 +18,7 @@ import ./sprite { Sprite, blended, dimmed }
 const wear_bits = 29
 const max_row_size = max_pixels * channels
 const max_term = full_glow << wear_bits
+const max_row_score = max_row_size * max_term
 
 type CoarseWear = i32 where 0 <= it < 1 << wear_bits
 type AddedGlow = i32 where -full_glow <= it <= full_glow
@@ -32,6 +33,7 @@ pub type Patch {
   pub readonly whole_background: ProofOnly<Picture>,
 }
   claim @background.width == @window.width and @background.height == @window.height
+  claim @wear.size == @background.levels.size
   claim every spot: Subpixel {
     in_window = spot.relative_to(@window.x, @window.y)
     if spot.is_in(@window) {
@@ -51,7 +53,7 @@ spec fn is_filled_above(y: Int, wear: [CoarseWear], window: Rect, ledger: Ledger
 }
 
 pub fn Patch.new(ledger: Ledger, background: Picture, window: Rect) -> Patch {
-  proved require ledger.screen.bounds().contains(window)
+  proved require ledger.screen.bounds().contains(window) and background.bounds().contains(window)
   claim identical(result.ledger, ledger) and result.whole_background == background
 
   dropped_bits = max(u64(ledger.frames * full_glow).bit_width() - wear_bits, 0)
@@ -91,6 +93,8 @@ pub fn Patch.scores(self, sprite: Sprite, brightness: Percent, corners: [Point])
 
   // Rows are outermost, so that the few rows of wear that the corners share stay in the cache.
   for y in 0..sprite.colors.height {
+    invariant every score in scores { score.abs() <= y * max_row_score }
+
     opacities = sprite.opacities.row(0, y, width)
 
     // The clear ends of a row add nothing.
@@ -102,12 +106,16 @@ pub fn Patch.scores(self, sprite: Sprite, brightness: Percent, corners: [Point])
     }
 
     first = opacities.find_where(opacity => opacity > 0) else continue
-    last = opacities.find_last_where(opacity => opacity > 0) else continue
+    last = opacities.find_last_where(opacity => opacity > 0) else never
     levels = sprite.colors.row(0, y, width)[first..=last].map(level => dimmed(level, brightness))
     for index, corner in corners {
       invariant scores.size == corners.size and every i, other in corners {
         scores[i]
           == trial.score_above(other, y) + if i < index { trial.row_score(other, y) } else { 0 }
+      }
+
+      invariant every i, score in scores {
+        score.abs() <= (if i < index { y + 1 } else { y }) * max_row_score
       }
 
       start = @background.offset(corner.x - @window.x, corner.y - @window.y + y) + first
@@ -137,6 +145,7 @@ simd fn score_row(
 ) -> Int {
   require levels.size <= max_row_size, added_glows.size >= levels.size
   require opacities.size == levels.size, behind.size == levels.size, wear.size == levels.size
+  claim -max_row_score <= result <= max_row_score
   claim result
     == range_list(0, levels.size).sum(i => glow_cost(levels[i], opacities[i], behind[i], wear[i]))
 

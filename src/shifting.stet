@@ -1,6 +1,6 @@
 // Chooses where an element goes next.
 
-import ./geometry { Pixels, Point, Rect }
+import ./geometry { Pixels, Point, Rect, max_pixels }
 import ./layout { Layout }
 import ./ledger { Ledger }
 import ./picture { Picture }
@@ -18,7 +18,7 @@ pub fn best_corner(
   ledger: Ledger,
   max_shift: Pixels,
 ) -> Point {
-  proved require layout.screen == ledger.screen.bounds()
+  proved require layout.screen == ledger.screen.bounds() and layout.screen == background.bounds()
   proved require index < layout.places.size
   proved require layout.places[index].bounds
     == sprite.bounds_at(layout.places[index].bounds.corner())
@@ -51,6 +51,7 @@ pub fn best_corner(
 }
 
 fn corners_within(window: Rect, bounds: Rect) -> List<Point> {
+  require window.right() <= max_pixels, window.bottom() <= max_pixels
   claim every corner: Point {
     result.has(corner) == window.contains(bounds.moved_to(corner))
   }

@@ -76,7 +76,7 @@ pub spec fn painted_level(sprite: Sprite, place: Place, spot: Subpixel, behind: 
 // Draws as much of a sprite as falls on a canvas, which holds the part of the screen in `window`.
 pub fn paint(edit canvas: Picture, window: Rect, sprite: Sprite, place: Place) {
   proved require canvas.width == window.width and canvas.height == window.height
-  proved require place.bounds == sprite.bounds_at(place.bounds.corner())
+  require place.bounds == sprite.bounds_at(place.bounds.corner())
   claim is_painted_above(window.height, canvas, old canvas, window, sprite, place)
 
   spec before = canvas

@@ -38,6 +38,7 @@ pub fn redraw(
   sprites: [Sprite],
   layout: Layout,
 ) {
+  require background.bounds().contains(part), ledger.screen.bounds().contains(part)
   proved require has_places(sprites, layout.places)
   claim ledger.has_same_wear(old ledger) and ledger.has_settled_only_changes(old ledger)
   claim every spot: Subpixel {
