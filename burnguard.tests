@@ -173,6 +173,13 @@ test "by default, an element dims 1% at a time, and reaches its minimum after 50
   }
 }
 
+test "an element that's given no minimum never dims" {
+  var guard = lone_dot()
+  guard.advance(1000 * 3600 * 60)
+  _ = guard.rebalance()
+  expect guard.places()[0].brightness == 100
+}
+
 test "on a slope of wear, a dot goes 2 pixels by default, or to the end of the longest screen" {
   screen = each(rect(0, 0, 65_535, 1), rect(0, 0, 1, 65_535))
   totals = List.filled_by(65_535 * 3, at => 65_535 - at / 3)

@@ -5,9 +5,10 @@ import random
 import ../src/samples { gray, noise, point }
 
 test "the ghost follows every part of its forecast" (seed: u32, backdrop: Color) {
+  set_time_limit(120s)
   var rng = random.new(seed)
-  first = noise(edit rng, 66, 2)
-  second = noise(edit rng, 66, 2)
+  first = noise(edit rng, 66, 10)
+  second = noise(edit rng, 66, 10)
   scale = 1 << rng.below(40)
   (first_frames, second_frames) = (rng.below(scale), 1 + rng.below(scale))
   var guard = Guard.new(first, [])
@@ -38,4 +39,10 @@ test "by default, the ghost is on gray, and blue fades fastest and green slowest
   guard = Guard.new(Picture.filled(1, 1, gray(255)), [])
   expect guard.ghost().levels == [160, 160, 160]
   expect guard.ghost(Forecast { frames_ahead: 50_000 * 3600 * 60 }).levels == [107, 113, 92]
+}
+
+test "by default, the ghost is today's" {
+  guard = Guard.new(Picture.filled(1, 1, gray(255)), [])
+  frailest = Rgb<HalfLife> { red: 1, green: 1, blue: 1 }
+  expect guard.ghost(Forecast { half_life: frailest }).levels == [160, 160, 160]
 }

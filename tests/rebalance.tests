@@ -35,6 +35,28 @@ test "each element dims and moves just as a plain search says" (seed: u32, is_fl
   }
 }
 
+test "an element that spans many tiles of a year-old screen dims as the plain rule says" {
+  set_time_limit(120s)
+  var rng = random.new(each(0..8))
+  (width, height, frames) = (150, 40, 60 * 86_400 * 365)
+  background = Picture.filled(width, height, gray(10))
+  area = rect(5, 3, 140, 34)
+  sprite = random_sprite(edit rng, 130, 30)
+  element = Element { sprite, at: area.corner(), area, min_brightness: 0 }
+
+  // The wear grows down the screen, and faster inside the area, so that every row matters.
+  totals = List.filled_by(width * height * 3, at => {
+    (x, y) = (at / 3 % width, at / 3 / width)
+    rng.below(frames * (y + 1) * if covers(area, x, y) { 1600 } else { 500 })
+  })
+
+  var guard = Guard.resume(background, [element], History { width, height, frames, totals })
+  policy = Policy { max_dim_step: 100, full_dim_lead: frames / 3 + rng.below(frames) }
+  expected = Panel { background, totals }.next_brightness(sprite, guard.places()[0], policy)
+  _ = guard.rebalance(policy)
+  expect guard.places()[0].brightness == expected and 0 < expected < 100
+}
+
 test "dimming never makes an element burn in faster" (seed: u32, is_flat: Bool) {
   set_time_limit(120s)
   var rng = random.new(seed)
@@ -145,16 +167,17 @@ fn Panel.contrast(self, sprite: Sprite, bounds: Rect, brightness: Int) -> Int {
 
 fn Panel.next_brightness(self, sprite: Sprite, place: Place, policy: Policy) -> Int {
   around = @surroundings(place.area)
-  var weighted_lead = 0, light = 0
+  alike = [0, 1, 2].map(channel => around.filter(at => at % 3 == channel).map(at => @totals[at]))
+  sums = alike.map(totals => totals.sum())
+  var weighted_lead = i128(0), light = 0
   for at, on_screen in @subpixels_where((x, y) => covers(place.bounds, x, y)) {
-    alike = around.filter(other => other % 3 == at % 3).map(other => @totals[other])
     weight = Int(plain_level(sprite.colors.levels[at], 100, sprite.opacities.levels[at], 0)).pow(2)
-    weighted_lead += weight * (@totals[on_screen] - alike.sum() / alike.size)
+    weighted_lead += i128(weight) * (@totals[on_screen] - sums[at % 3] / alike[at % 3].size)
     light += weight
   }
 
   full_lead = max(policy.full_dim_lead, 1)
-  lead = if light == 0 { 0 } else { (weighted_lead / (light * 65_025)).clamp(0, full_lead) }
+  lead = if light == 0 { 0 } else { Int(weighted_lead / (light * 65_025)).clamp(0, full_lead) }
   change = 100 - (100 - place.min_brightness) * lead / full_lead - place.brightness
   var step = change.sign() * min(change.abs(), policy.max_dim_step)
   before = @contrast(sprite, place.bounds, place.brightness)
