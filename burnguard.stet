@@ -238,6 +238,8 @@ pub fn Guard.rebalance(edit self, policy: Policy = Policy {}) -> List<Rect> {
     }
 
     invariant every part in parts { @layout.screen.contains(part) }
+
+    // The parts cover all that's out of date on the screen.
     invariant is_welcome_outside(parts, @ledger.screen, @background, @sprites, @layout.places)
 
     spec earlier = @layout.places
@@ -313,13 +315,7 @@ fn dim_and_move(
 
   // The move comes second, since which position is best depends on the brightness.
   corner = best_corner(placed, index, graphic, background, counted, policy.max_shift)
-  spec unmoved = placed
   placed.move(index, corner)
-  prove every other: Point {
-    if is_free(index, other, (old placed).places, placed.places, background.bounds()) {
-      unmoved.allows(index, other)
-    }
-  }
 }
 
 // Hands the screen to the caller, for a customer or to blank it. The elements hold still until

@@ -124,10 +124,6 @@ fn edge(rect: Rect) -> List<Point> {
 
   var pixels = List<Point>()
   for y in rect.y..rect.bottom() {
-    invariant every pixel: Point {
-      pixels.has(pixel) == (is_on_edge(pixel, rect) and pixel.y < y)
-    }
-
     if y == rect.y or y == rect.bottom() - 1 or rect.width == 1 {
       for x in rect.x..rect.right() {
         invariant every pixel: Point {

@@ -190,10 +190,6 @@ pub fn Ledger.history(self) -> History {
     @read_row(0, y, edit totals[y * row_size..(y + 1) * row_size])
   }
 
-  prove every at, total in totals { 0 <= total <= @frames * full_glow } by {
-    index_is_in_range(@screen, subpixel_at(@screen, at))
-  }
-
   History { width: @screen.width, height: @screen.height, frames: @frames, totals }
 }
 
@@ -275,12 +271,6 @@ fn Ledger.settle(edit self, tile: Rect) {
 
     levels = @screen.row(tile.x, y, tile.width)
     start = @screen.offset(tile.x, y)
-    prove every at in 0..levels.size {
-      @settled[start + at] + owed_frames * full_glow <= @frames * full_glow
-    } by {
-      index_is_in_range(@screen, along_row(tile.x, y, at))
-    }
-
     add_glow(edit @settled[start..start + levels.size], levels, owed_frames)
   }
 

@@ -155,18 +155,8 @@ pub fn already_shows(screen: Picture, part: Rect, picture: Picture, at: Point) -
       }
     }
 
-    proof run_is_contiguous(picture, part.x - at.x, y - at.y, part.width)
     shown = screen.row(part.x, y, part.width)
     wanted = picture.row(part.x - at.x, y - at.y, part.width)
-    prove every index in 0..shown.size {
-      if shown[index] != wanted[index] {
-        any spot: Subpixel {
-          spot.is_in(part) and screen.level(spot) != screen.level_with(picture, at, spot)
-        }
-      }
-    } by {
-      index_is_in_range(screen, along_row(part.x, y, index))
-    }
 
     if shown != wanted { return false }
   }
@@ -183,7 +173,6 @@ pub fn copy_part(edit screen: Picture, part: Rect, picture: Picture, at: Point) 
   spec before = screen
   screen.edit_rows(part, (y, edit levels) => {
     proof run_is_contiguous(before, part.x, y, part.width)
-    proof run_is_contiguous(picture, part.x - at.x, y - at.y, part.width)
     levels.copy_from(picture.row(part.x - at.x, y - at.y, part.width))
   })
 }

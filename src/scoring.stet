@@ -156,6 +156,7 @@ simd fn score_row(
 
   var score = 0
   for at in 0..levels.size {
+    // This is why the sum can't overflow.
     invariant -at * max_term <= score <= at * max_term
     invariant score
       == range_list(0, at).sum(i => glow_cost(levels[i], opacities[i], behind[i], wear[i]))

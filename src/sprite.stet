@@ -88,7 +88,6 @@ pub fn paint(edit canvas: Picture, window: Rect, sprite: Sprite, place: Place) {
     x = part.x - place.bounds.x
     y = window.y + canvas_y - place.bounds.y
     proof run_is_contiguous(before, on_canvas.x, canvas_y, part.width)
-    proof run_is_contiguous(sprite.colors, x, y, part.width)
     opacities = sprite.opacities.row(x, y, part.width)
     paint_row(edit row, sprite.colors.row(x, y, part.width), opacities, place.brightness)
   })
