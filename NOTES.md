@@ -7,6 +7,17 @@
 - **How does the package know that a customer is there?** It has no clock and sees no touches, so
   the caller says when a session begins and ends.
 - **May an element dim during a session?** The spec only forbids moving. Here it doesn't dim either.
+- **May an element fade into its background?** That spreads the wear best, so it does if its limits
+  let it. Gray 200 on gray 150 dims to exactly 150, and a white logo parks on white artwork in its
+  area. The alternative is a least contrast for each element.
+- **Should bright lettering on a dark button dim, if the page around is as bright?** It doesn't when
+  its area is the whole button, since it's compared with the page. An area a pixel smaller on each
+  side does dim it. The alternative is to compare it with the pixels inside its area too.
+- **Is rule 7 good enough on rounded wear?** See the line on scores below. Exact scores would need
+  wider sums, and so a slower `rebalance`.
+- **Should a forecast follow new graphics?** It extends each subpixel's mean rate since the display
+  was new. So just after `resume` with a new logo, it deepens the old logo's ghost and shows none
+  for the new one. The alternative is the rate since the restart, which needs a second set of totals.
 
 ## Rules that must always hold
 1. The wear totals are exactly what counting every frame would give.
@@ -24,7 +35,8 @@
 - An element dims before it moves, so rule 7 compares places at the brightness that will be shown.
 - Of positions that score the same, the nearest wins, and then the highest and the leftmost.
 - Scores use the top 29 bits of the most wear that the frames could have given. So after a year,
-  rule 7 can't see a difference of under about four frames of white. The totals stay exact.
+  an element may move to a place that's more worn, by up to about four frames of white for each
+  subpixel. The totals stay exact.
 - Brightness is a percentage of a sprite's levels, rounded up. It doesn't change the opacity.
 - An element dims only while its pixels are more worn than those just outside its area, and
   brightens again if those catch up. If its area is the whole screen, the screen's edge stands in.

@@ -41,7 +41,8 @@ fn main() {
 
 That prints `redraw 102 x 42` and `red wear 6502500`. Each frame adds the square of a channel's level
 to its total. **Call `advance` before any call that changes the screen,** since it counts what's on
-the screen at that moment.
+the screen at that moment. **Choose each area and minimum so that the element stays readable,** since
+the wear is most even when it matches its background.
 
 | Call | What it does | At 1920 x 1080 |
 |-|-|-|
@@ -71,7 +72,7 @@ welcome screen and both ghost images as PPM files.
 
 ## What's proved
 
-These hold for any screen and any elements, after any calls that return. The claims are in
+These hold for any screen and any elements, after any calls. The claims are in
 burnguard.stet and src/layout.stet, and proved.stet restates the main ones a pixel at a time.
 
 **Wear**
@@ -85,31 +86,37 @@ burnguard.stet and src/layout.stet, and proved.stet restates the main ones a pix
   at or above its minimum brightness. `new` accepts every layout that starts that way.
 - Outside a session, `screen()` is exactly the given background with each sprite blended over it,
   where and as bright as `places()` reports. So no solid pixel is hidden, or below its minimum.
-- `rebalance` reports every pixel that it changes, and keeps within the policy's steps.
+- Only `rebalance` moves or dims an element. It reports every pixel that it changes, and keeps
+  within the policy's steps.
 - An element only moves to a place that scores better than staying, at the brightness that it's then
   shown at. A score is the sum of the glow that it adds to each subpixel times the wear there, with
   the wear rounded as NOTES.md says.
+- Outside a session, `rebalance` gives each element in turn a place with the best score of those
+  that are free and in reach.
 
 **Sessions**
 - No call moves or dims an element during a session, and `rebalance` then changes nothing at all.
-- Only `end_session` ends a session, and until then only `draw` changes the screen. It accepts any
-  picture that fits, and changes just the pixels under it to that picture's.
+- Only `begin_session` begins a session, and only `end_session` ends one. In between, only `draw`
+  changes the screen. It accepts any picture that fits, and changes just the pixels under it to that
+  picture's.
+
+**Panics**
+- No call panics, unless memory runs out or an argument fails one of the checks below.
 
 The proofs stop at `screen()`. They can't know that you send it to the display, count the right
 number of frames, or begin a session when a customer arrives. They say nothing of time or memory.
 
 ## What's only tested
 
-- That `rebalance` does move an element when it could do better, and how ties are broken. The search
-  is proved to find the best score in reach, but that `rebalance` follows it is tested.
-- When an element dims or brightens, and by how much. Random runs compare each choice of brightness
-  and position with a plain search.
+- When an element dims or brightens, by how much, and how ties between places are broken. Random
+  runs compare each choice of brightness and position with a plain search.
+- That dimming never adds to an element's contrast with the background that it covers.
 - The ghost image, against its formula in double precision.
 - That many small moves add up to more even wear and a fainter ghost, in a few examples.
 - The defaults of `Policy` and `Forecast`, which case of an error is given, and making a `Picture`.
 
 ## What's checked at run time
 
-No call is proved not to panic. Indexes, ranges and sums that the compiler can't prove safe are
-checked as they run. A number outside its type, such as a negative count of frames or a coordinate
-over 65,535, is a panic.
+A number outside its type, such as a negative count of frames or a coordinate over 65,535, is a
+panic. So is breaking a `require` of `Picture` or `Rect`, such as asking for a row or a part that
+isn't wholly inside the picture.
