@@ -62,6 +62,17 @@ every frame would take 5 ms a frame there. A Guard holds 30 bytes for each pixel
 src/ghost.stet) sets how fast the panel ages. Both are optional, and their defaults are rough figures
 for 60 frames a second, and not measurements of a panel.
 
+## Limits
+
+- Places are compared on rounded wear. So after a year, an element may move to one that's more worn,
+  by up to about four frames of white for each subpixel. The totals stay exact.
+- To decide whether it dims, an element's wear is compared only with the pixels just outside its
+  area. So bright lettering whose area is a whole dark button on a bright page doesn't dim. It does
+  if its area is a pixel smaller on each side.
+- A forecast extends each subpixel's mean rate since the display was new, even after the graphics
+  change. So just after `resume` with a new logo, it deepens the old logo's ghost, and shows none
+  for the new one.
+
 ## The demo
 
     stet build demo/main.stet -o tmp/demo
