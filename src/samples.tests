@@ -44,3 +44,19 @@ pub fn plain_level(level: u8, brightness: Int, opacity: u8, behind: u8) -> u8 {
   lit = (F64(Int(level) * brightness) / 100.0).ceil()
   u8((lit * share + F64(behind) * (1.0 - share)).round().to_int() else panic("it's finite"))
 }
+
+// The plain way to work out each pixel's visibility, from the levels shown and those behind them.
+pub fn plain_visibilities(shown: [u8], behind: [u8]) -> List<Int> {
+  var visibilities = List.filled(shown.size / 3, 0)
+  for at, level in shown {
+    visibilities[at / 3] = max(visibilities[at / 3], (Int(level) - behind[at]).abs())
+  }
+
+  visibilities
+}
+
+// The plain way to tell whether an element is readable, from its pixels' visibilities.
+pub fn is_plainly_readable(now: [Int], given: [Int], least: Int) -> Bool {
+  greatest = given.max() else return true
+  every at, visibility in now { 2 * given[at] < greatest or visibility >= min(least, given[at]) }
+}

@@ -3,7 +3,10 @@
 
 import burnguard { Element, Guard, History, Picture, Place, Policy, Rect, Sprite }
 import random { Rng }
-import ../src/samples { gray, noise, plain_level, random_part, random_sprite, rect }
+import ../src/samples {
+  gray, is_plainly_readable, noise, plain_level, plain_visibilities, random_part, random_sprite,
+  rect,
+}
 
 test "each element dims and moves just as a plain search says" (seed: u32, is_flat: Bool) {
   set_time_limit(120s)
@@ -87,6 +90,41 @@ fn burn_rate(take guard: Guard, background: Picture, part: Rect) -> Int {
   panel.subpixels_where((x, y) => covers(part, x, y)).sum(at => {
     (after[at] - panel.totals[at] - Int(background.levels[at]).pow(2)).pow(2)
   })
+}
+
+type Step = rebalance | serve_customer | restart
+
+test "every element stays readable on the screen" (seed: u32, is_flat: Bool, steps: List<Step>) {
+  set_time_limit(120s)
+  var rng = random.new(seed)
+  (width, height) = (rng.below(9), rng.below(7))
+  background = if is_flat { flat(edit rng, width, height) } else { noise(edit rng, width, height) }
+  elements = scattered_elements(edit rng, background.bounds(), is_flat)
+  first = Guard.new(background, elements)
+  var guard = copy first
+  for step in steps {
+    guard.advance(rng.below(100))
+    match step {
+      :rebalance => _ = guard.rebalance(Policy { max_dim_step: rng.below(101), full_dim_lead: 1 })
+      :serve_customer => {
+        guard.begin_session()
+        guard.draw(noise(edit rng, width, height), background.bounds().corner())
+        guard.advance(rng.below(1000))
+        guard.end_session()
+      }
+      :restart => guard = Guard.resume(background, elements, guard.history())
+    }
+
+    for index in 0..elements.size {
+      given = visibilities(first, background, index)
+      expect is_plainly_readable(visibilities(guard, background, index), given, 48)
+    }
+  }
+}
+
+fn visibilities(guard: Guard, background: Picture, index: Int) -> List<Int> {
+  bounds = guard.places()[index].bounds
+  plain_visibilities(guard.screen().cropped(bounds).levels, background.cropped(bounds).levels)
 }
 
 fn flat(edit rng: Rng, width: Int, height: Int) -> Picture {
