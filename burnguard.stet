@@ -9,9 +9,10 @@ pub module
 // A panic would take a kiosk out of service, so each index, range and sum has to be proved safe.
 must not panic
 
-import ./src/dimming { next_brightness, wear_lead, without_more_contrast }
+import ./src/dimming { next_brightness, safe_brightness, wear_lead }
 import ./src/geometry
 import ./src/ghost { render_ghost }
+import ./src/ink { Ink }
 import ./src/layout { Layout }
 import ./src/ledger { Ledger, changes_add_up, max_frames, wear_from }
 import ./src/picture
@@ -50,6 +51,9 @@ pub data Element {
   // The whole sprite stays inside this, and on the screen. Elements may share an area.
   area: Rect,
   min_brightness: Percent = 100,
+  // Each pixel of its ink stays this many levels from the background's in some channel, or as many
+  // as it started with if that's fewer. With 0, it may fade away. README.md has the whole rule.
+  least_visibility: u8 = 48,
 }
 
 fn Element.first_place(self) -> Place {
@@ -65,13 +69,15 @@ pub data Policy {
   max_dim_step: Percent = 1,
   // An element is dimmed all the way once its pixels have worn this many frames of white more than
   // those around its area, and in proportion before that. The default is 500 hours at 60 a second.
-  // It stops sooner if dimming would add to its contrast with the background.
+  // It stops sooner if dimming would leave it unreadable, or add to its contrast with the
+  // background.
   full_dim_lead: Frames = 500 * 3600 * 60,
 }
 
 pub type Guard {
   background: Picture,
   sprites: List<Sprite>,
+  inks: List<Ink>,
   layout: Layout,
   ledger: Ledger,
   pub readonly is_in_session: Bool = false,
@@ -145,8 +151,11 @@ fn start(take background: Picture, elements: [Element], take counted: Ledger) ->
 
   placed = Layout.new(background.bounds(), elements.map(element => element.first_place()))
   sprites = elements.map(element => element.sprite)
+  inks = elements.map(
+    element => Ink.new(element.sprite, background, element.at, element.least_visibility)
+  )
   redraw(edit counted, background.bounds(), background, sprites, placed)
-  Guard { background, sprites, layout: placed, ledger: counted }
+  Guard { background, sprites, inks, layout: placed, ledger: counted }
 }
 
 // What the display should be showing. This is the picture whose frames are counted.
@@ -244,7 +253,7 @@ pub fn Guard.rebalance(edit self, policy: Policy = Policy {}) -> List<Rect> {
 
     spec earlier = @layout.places
     before = @layout.places[index]
-    dim_and_move(edit @layout, index, @sprites[index], @background, @ledger, policy)
+    dim_and_move(edit @layout, index, @sprites[index], @inks[index], @background, @ledger, policy)
     after = @layout.places[index]
 
     // Only a part that covers the old place and the new one has to be redrawn.
@@ -280,6 +289,7 @@ fn dim_and_move(
   edit placed: Layout,
   index: Size,
   graphic: Sprite,
+  ink: Ink,
   background: Picture,
   counted: Ledger,
   policy: Policy,
@@ -311,10 +321,10 @@ fn dim_and_move(
   before = placed.places[index]
   lead = wear_lead(counted, graphic, before)
   wanted = next_brightness(before, lead, policy.full_dim_lead, policy.max_dim_step)
-  placed.set_brightness(index, without_more_contrast(wanted, graphic, before, background))
+  placed.set_brightness(index, safe_brightness(wanted, graphic, ink, before, background))
 
   // The move comes second, since which position is best depends on the brightness.
-  corner = best_corner(placed, index, graphic, background, counted, policy.max_shift)
+  corner = best_corner(placed, index, graphic, ink, background, counted, policy.max_shift)
   placed.move(index, corner)
 }
 

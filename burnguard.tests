@@ -141,18 +141,20 @@ test "a dot that dims below its background stays on the pixel that it wore, and 
 
 test "lettering on a light button doesn't dim away from it, though the page around is dark" {
   // No whole percentage of 160 is nearer to 150 than 149 is. A long step may go past it.
-  (ink, button, max_dim_step, final_ink) = each(
+  (ink, button, max_dim_step, faded_ink) = each(
     (u8(120), u8(255), 1, u8(120)),
     (u8(120), u8(255), 100, u8(120)),
     (u8(160), u8(150), 1, u8(149)),
     (u8(160), u8(150), 100, u8(143)),
   )
 
+  (least_visibility, final_ink) = each((u8(0), faded_ink), (u8(48), ink))
+
   area = rect(1, 1, 3, 3)
   var page = Picture.filled(5, 5, gray(0))
   page.edit_rows(area, (_, edit row) => row.fill(button))
-  var guard =
-    Guard.new(page, [Element { ..block(rect(2, 2, 1, 1), area, ink), min_brightness: 40 }])
+  lettering = block(rect(2, 2, 1, 1), area, ink)
+  var guard = Guard.new(page, [Element { ..lettering, min_brightness: 40, least_visibility }])
   for _ in 0..100 {
     guard.advance(1000 * 3600 * 60)
     _ = guard.rebalance(Policy { max_dim_step })

@@ -1,6 +1,6 @@
 // Times each call on a full HD screen and a 4K one, with graphics over a quarter of each.
 
-import burnguard { Element, Guard, Picture, Point, Sprite }
+import burnguard { Color, Element, Guard, Picture, Point, Sprite }
 import random { Rng }
 
 fn noise(edit rng: Rng, width: Int, height: Int) -> Picture {
@@ -22,7 +22,7 @@ fn time_screen(width: Int, height: Int) {
     sprite = Sprite.from_rgba(width / 4, height / 4, rng.bytes(width * height / 4))
     at = Point { x: column * width / 8, y: row * height / 8 }
     area = sprite.bounds_at(at).grown(40, pages[0].bounds())
-    Element { sprite, at, area, min_brightness: 60 }
+    Element { sprite, at, area, min_brightness: 60, least_visibility: 0 }
   })
 
   var counted = List.filled(width * height * 3, 0)
@@ -35,6 +35,15 @@ fn time_screen(width: Int, height: Int) {
   time("rebalance", 50, _ => {
     guard.advance(3600)
     checksum += guard.rebalance().size
+  })
+
+  // On noise, no other place would be readable. On a plain page, each test reads the whole sprite.
+  navy = Picture.filled(width, height, Color { red: 8, green: 16, blue: 40 })
+  var readable =
+    Guard.new(navy, elements.map(element => Element { ..element, least_visibility: 48 }))
+  time("rebalance, with a least visibility", 50, _ => {
+    readable.advance(3600)
+    checksum += readable.rebalance().size
   })
 
   guard.begin_session()

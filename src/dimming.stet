@@ -6,6 +6,7 @@
 // further from the background that it covers, since that would only deepen its ghost.
 
 import ./geometry { Point, Rect, max_pixels }
+import ./ink { Ink }
 import ./layout { Percent, Place }
 import ./ledger { Frames, Ledger, full_glow, glow, max_frames }
 import ./picture { Picture, channels }
@@ -36,24 +37,31 @@ pub fn next_brightness(
   target.clamp(place.brightness - max_step, place.brightness + max_step)
 }
 
-// Halves a step down to `wanted`, perhaps to nothing, until it adds no contrast.
-pub fn without_more_contrast(
+// Halves the step to `wanted`, perhaps to nothing, until it leaves the element readable and, if
+// it's a step down, adds no contrast. One loop tests both, since half of a step that passes either
+// test may fail it.
+pub fn safe_brightness(
   wanted: Percent,
   sprite: Sprite,
+  ink: Ink,
   place: Place,
   background: Picture,
 ) -> Percent {
   proved require place.bounds == sprite.bounds_at(place.bounds.corner())
   proved require background.bounds().contains(place.bounds)
-  claim wanted <= result <= max(wanted, place.brightness)
+  claim min(wanted, place.brightness) <= result <= max(wanted, place.brightness)
 
-  if wanted >= place.brightness { return wanted }
+  var step = wanted - place.brightness
+  max_contrast: i128? = if step < 0 { contrast(sprite, place, background) } else { none }
+  while step != 0 {
+    decreases step.abs()
 
-  limit = contrast(sprite, place, background)
-  var step = place.brightness - wanted
-  while step > 0 {
-    brightness = place.brightness - step
-    if contrast(sprite, Place { ..place, brightness }, background) <= limit { return brightness }
+    brightness = place.brightness + step
+    if ink.is_readable(sprite, background, place.bounds.corner(), brightness) {
+      limit = max_contrast else return brightness
+      if contrast(sprite, Place { ..place, brightness }, background) <= limit { return brightness }
+    }
+
     step /= 2
   }
 

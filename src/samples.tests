@@ -38,6 +38,11 @@ pub fn random_sprite(edit rng: Rng, width: Pixels, height: Pixels) -> Sprite {
   Sprite.from_rgba(width, height, bytes)
 }
 
+// It's often low, or else an element would seldom move or dim on a noisy background.
+pub fn random_least_visibility(edit rng: Rng) -> u8 {
+  u8([0, 0, rng.below(16), 48, rng.below(256), 255][rng.below(6)])
+}
+
 // The plain way to work out a subpixel of a dimmed sprite, over a background.
 pub fn plain_level(level: u8, brightness: Int, opacity: u8, behind: u8) -> u8 {
   share = F64(opacity) / 255.0
@@ -58,5 +63,7 @@ pub fn plain_visibilities(shown: [u8], behind: [u8]) -> List<Int> {
 // The plain way to tell whether an element is readable, from its pixels' visibilities.
 pub fn is_plainly_readable(now: [Int], given: [Int], least: Int) -> Bool {
   greatest = given.max() else return true
-  every at, visibility in now { 2 * given[at] < greatest or visibility >= min(least, given[at]) }
+  every at, visibility in now {
+    2 * given[at] < greatest or visibility >= min(least, given[at])
+  }
 }

@@ -1,6 +1,7 @@
 // Chooses where an element goes next.
 
 import ./geometry { Pixels, Point, Rect, max_pixels }
+import ./ink { Ink }
 import ./layout { Layout }
 import ./ledger { Ledger }
 import ./picture { Picture }
@@ -8,12 +9,13 @@ import ./plain_score { Trial }
 import ./scoring { Patch }
 import ./sprite { Sprite }
 
-// The best corner that the layout allows, at most `max_shift` away on each axis. A tie goes to the
-// nearest, so an element only moves if that's better than staying.
+// The best readable corner that the layout allows, at most `max_shift` away on each axis. A tie
+// goes to the nearest, so an element only moves if that's better than staying.
 pub fn best_corner(
   layout: Layout,
   index: Size,
   sprite: Sprite,
+  ink: Ink,
   background: Picture,
   ledger: Ledger,
   max_shift: Pixels,
@@ -47,7 +49,17 @@ pub fn best_corner(
   // allow(slow-guard): checking a corner costs next to nothing beside scoring it.
   scores = Patch.new(ledger, background, window).scores(sprite, place.brightness, corners)
   ranks = List.filled_by(corners.size, at => (scores[at], squared_distance(corners[at], here)))
-  corners[ranks.find_min_by(rank => rank) else panic("an element may always stay where it is")]
+
+  // Testing whether a corner is readable takes a pass over the sprite, so only a new best is
+  // tested.
+  var best = corners.find(here) else panic("an element may always stay where it is")
+  for at, corner in corners {
+    if ranks[at] < ranks[best] and ink.is_readable(sprite, background, corner, place.brightness) {
+      best = at
+    }
+  }
+
+  corners[best]
 }
 
 fn corners_within(window: Rect, bounds: Rect) -> List<Point> {

@@ -3,7 +3,9 @@
 
 import burnguard { Element, Guard, Picture, Place, Policy, Rect }
 import random { Rng }
-import ../src/samples { count_each_frame, noise, plain_level, random_part, random_sprite, rect }
+import ../src/samples {
+  count_each_frame, noise, plain_level, random_least_visibility, random_part, random_sprite, rect,
+}
 
 // Neither is a whole number of tiles.
 const width = 70
@@ -71,7 +73,8 @@ fn crowded_elements(edit rng: Rng) -> List<Element> {
   [rect(52, 0, 8, 5), rect(60, 0, 10, 5), rect(52, 5, 8, 7), rect(60, 5, 10, 7)].map(cell => {
     sprite = random_sprite(edit rng, rng.below(cell.width + 1), rng.below(cell.height + 1))
     area = sprite.bounds_at(cell.corner()).grown(rng.below(9), rect(0, 0, 99, 99))
-    Element { sprite, at: cell.corner(), area, min_brightness: rng.below(101) }
+    least_visibility = random_least_visibility(edit rng)
+    Element { sprite, at: cell.corner(), area, min_brightness: rng.below(101), least_visibility }
   })
 }
 

@@ -4,8 +4,8 @@
 import burnguard { Element, Guard, History, Picture, Place, Policy, Rect, Sprite }
 import random { Rng }
 import ../src/samples {
-  gray, is_plainly_readable, noise, plain_level, plain_visibilities, random_part, random_sprite,
-  rect,
+  gray, is_plainly_readable, noise, plain_level, plain_visibilities, random_least_visibility,
+  random_part, random_sprite, rect,
 }
 
 test "each element dims and moves just as a plain search says" (seed: u32, is_flat: Bool) {
@@ -29,8 +29,8 @@ test "each element dims and moves just as a plain search says" (seed: u32, is_fl
     panel = Panel { background, totals: guard.history().totals }
     var places = copy guard.places()
     for index, element in elements {
-      places[index].brightness = panel.next_brightness(element.sprite, places[index], policy)
-      places[index].bounds = panel.best_bounds(element.sprite, places, index, policy.max_shift)
+      places[index].brightness = panel.next_brightness(element, places[index], policy)
+      places[index].bounds = panel.best_bounds(element, places, index, policy.max_shift)
     }
 
     _ = guard.rebalance(policy)
@@ -45,7 +45,8 @@ test "an element that spans many tiles of a year-old screen dims as the plain ru
   background = Picture.filled(width, height, gray(10))
   area = rect(5, 3, 140, 34)
   sprite = random_sprite(edit rng, 130, 30)
-  element = Element { sprite, at: area.corner(), area, min_brightness: 0 }
+  least_visibility = each(u8(0), u8(48))
+  element = Element { sprite, at: area.corner(), area, min_brightness: 0, least_visibility }
 
   // The wear grows down the screen, and faster inside the area, so that every row matters.
   totals = List.filled_by(width * height * 3, at => {
@@ -55,7 +56,7 @@ test "an element that spans many tiles of a year-old screen dims as the plain ru
 
   var guard = Guard.resume(background, [element], History { width, height, frames, totals })
   policy = Policy { max_dim_step: 100, full_dim_lead: frames / 3 + rng.below(frames) }
-  expected = Panel { background, totals }.next_brightness(sprite, guard.places()[0], policy)
+  expected = Panel { background, totals }.next_brightness(element, guard.places()[0], policy)
   _ = guard.rebalance(policy)
   expect guard.places()[0].brightness == expected and 0 < expected < 100
 }
@@ -115,9 +116,10 @@ test "every element stays readable on the screen" (seed: u32, is_flat: Bool, ste
       :restart => guard = Guard.resume(background, elements, guard.history())
     }
 
-    for index in 0..elements.size {
+    for index, element in elements {
       given = visibilities(first, background, index)
-      expect is_plainly_readable(visibilities(guard, background, index), given, 48)
+      now = visibilities(guard, background, index)
+      expect is_plainly_readable(now, given, element.least_visibility)
     }
   }
 }
@@ -144,7 +146,8 @@ fn scattered_elements(edit rng: Rng, screen: Rect, is_flat: Bool) -> List<Elemen
     }
 
     area = bounds.grown(rng.below(7), rect(0, 0, 99, 99))
-    elements.push(Element { sprite, at: bounds.corner(), area, min_brightness: rng.below(101) })
+    (min_brightness, least_visibility) = (rng.below(101), random_least_visibility(edit rng))
+    elements.push(Element { sprite, at: bounds.corner(), area, min_brightness, least_visibility })
   }
 
   elements
@@ -153,7 +156,7 @@ fn scattered_elements(edit rng: Rng, screen: Rect, is_flat: Bool) -> List<Elemen
 type Panel { background: Picture, totals: List<Int> }
 
 // The lowest score wins, and then the nearest position, the highest and the leftmost.
-fn Panel.best_bounds(self, sprite: Sprite, places: [Place], index: Int, max_shift: Int) -> Rect {
+fn Panel.best_bounds(self, element: Element, places: [Place], index: Int, max_shift: Int) -> Rect {
   Place { bounds: here, brightness, area, .. } = places[index]
   var allowed = List<Rect>()
   for x in area.x..=min(area.x + area.width, @background.width) - here.width {
@@ -164,16 +167,31 @@ fn Panel.best_bounds(self, sprite: Sprite, places: [Place], index: Int, max_shif
         other == index or not share_a_pixel(there, place.bounds)
       }
 
-      if is_near and is_free { allowed.push(there) }
+      if is_near and is_free and @is_readable(element, there, brightness) { allowed.push(there) }
     }
   }
 
   allowed.sort_by(there => {
     distance = (there.x - here.x).pow(2) + (there.y - here.y).pow(2)
-    (@glow_times_wear(sprite, there, brightness), distance, there.y, there.x)
+    (@glow_times_wear(element.sprite, there, brightness), distance, there.y, there.x)
   })
 
   allowed[0]
+}
+
+fn Panel.is_readable(self, element: Element, bounds: Rect, brightness: Int) -> Bool {
+  given = @visibilities(element.sprite, Rect { ..bounds, x: element.at.x, y: element.at.y }, 100)
+  now = @visibilities(element.sprite, bounds, brightness)
+  is_plainly_readable(now, given, element.least_visibility)
+}
+
+fn Panel.visibilities(self, sprite: Sprite, bounds: Rect, brightness: Int) -> List<Int> {
+  behind = @subpixels_where((x, y) => covers(bounds, x, y)).map(at => @background.levels[at])
+  shown = List.filled_by(behind.size, at => {
+    plain_level(sprite.colors.levels[at], brightness, sprite.opacities.levels[at], behind[at])
+  })
+
+  plain_visibilities(shown, behind)
 }
 
 // The whole screen's glow, with just the one sprite on it.
@@ -203,7 +221,8 @@ fn Panel.contrast(self, sprite: Sprite, bounds: Rect, brightness: Int) -> Int {
   sum
 }
 
-fn Panel.next_brightness(self, sprite: Sprite, place: Place, policy: Policy) -> Int {
+fn Panel.next_brightness(self, element: Element, place: Place, policy: Policy) -> Int {
+  sprite = element.sprite
   around = @surroundings(place.area)
   alike = [0, 1, 2].map(channel => around.filter(at => at % 3 == channel).map(at => @totals[at]))
   sums = alike.map(totals => totals.sum())
@@ -219,7 +238,12 @@ fn Panel.next_brightness(self, sprite: Sprite, place: Place, policy: Policy) -> 
   change = 100 - (100 - place.min_brightness) * lead / full_lead - place.brightness
   var step = change.sign() * min(change.abs(), policy.max_dim_step)
   before = @contrast(sprite, place.bounds, place.brightness)
-  while step < 0 and @contrast(sprite, place.bounds, place.brightness + step) > before { step /= 2 }
+  while step != 0 {
+    adds_contrast = step < 0 and @contrast(sprite, place.bounds, place.brightness + step) > before
+    if @is_readable(element, place.bounds, place.brightness + step) and not adds_contrast { break }
+    step = step.sign() * (step.abs() >> 1)
+  }
+
   place.brightness + step
 }
 

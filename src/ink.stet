@@ -1,0 +1,81 @@
+// Decides whether an element would be readable, at some place and brightness.
+//
+// A pixel's visibility is the largest difference, in any channel, between the level shown and the
+// background's. An element's ink is the pixels that it was given with at least half the visibility
+// of its most visible one. So soft edges, and a backing that matches the page, don't count.
+
+import ./geometry { Pixels, Point }
+import ./layout { Percent }
+import ./picture { Picture, channels }
+import ./sprite { Sprite, blended, dimmed }
+
+pub type Ink {
+  // Row by row, the visibility that each pixel has to keep. It's 0 for those that aren't ink.
+  needs: List<List<u8>>,
+}
+
+pub fn Ink.new(sprite: Sprite, background: Picture, start: Point, least_visibility: u8) -> Ink {
+  proved require background.bounds().contains(sprite.bounds_at(start))
+
+  rows = List.filled_by(sprite.colors.height, y => visibilities(sprite, background, start, 100, y))
+  var greatest = u8(0)
+  for row in rows {
+    for given in row { greatest = max(greatest, given) }
+  }
+
+  needs = rows.map(row => {
+    row.map(given => if 2 * Int(given) >= greatest { min(given, least_visibility) } else { 0 })
+  })
+
+  Ink { needs }
+}
+
+// The sprite and the background have to be the ones that the ink was made from.
+pub fn Ink.is_readable(
+  self,
+  sprite: Sprite,
+  background: Picture,
+  corner: Point,
+  brightness: Percent,
+) -> Bool {
+  proved require background.bounds().contains(sprite.bounds_at(corner))
+
+  for y, needs in @needs {
+    if needs.all(need => need == 0) { continue }
+    if not meets(visibilities(sprite, background, corner, brightness, y), needs) { return false }
+  }
+
+  true
+}
+
+simd fn meets(row: [u8], needs: [u8]) -> Bool {
+  require row.size == needs.size
+
+  every x, need in needs { row[x] >= need }
+}
+
+// The visibility of each pixel in one row of a sprite.
+fn visibilities(
+  sprite: Sprite,
+  background: Picture,
+  corner: Point,
+  brightness: Percent,
+  y: Pixels,
+) -> List<u8> {
+  width = sprite.colors.width
+  behind = background.row(corner.x, corner.y + y, width)
+  measure_row(sprite.colors.row(0, y, width), sprite.opacities.row(0, y, width), behind, brightness)
+}
+
+simd fn measure_row(levels: [u8], opacities: [u8], behind: [u8], brightness: Percent) -> List<u8> {
+  require opacities.size == levels.size, behind.size == levels.size
+
+  gaps = List.filled_by(levels.size, at => {
+    shown = blended(dimmed(levels[at], brightness), opacities[at], behind[at])
+    max(shown, behind[at]) - min(shown, behind[at])
+  })
+
+  List.filled_by(levels.size / channels, x => {
+    max(gaps[x * channels], max(gaps[x * channels + 1], gaps[x * channels + 2]))
+  })
+}
