@@ -85,6 +85,11 @@ pub type Guard {
   // The layout's rules are about the real screen and the real sprites.
   claim @layout.screen == @background.bounds() and @screen().bounds() == @background.bounds()
   claim has_places(@sprites, @places())
+  claim @inks.size == @sprites.size
+    and every i, ink in @inks { ink.is_for(@sprites[i], @background) }
+
+  // Every element is readable, where it is and as bright as it is.
+  claim are_readable(@inks, @places())
 
   // Outside a session, the screen shows the elements just as `places` reports them.
   claim every spot: Subpixel {
@@ -100,6 +105,7 @@ pub type Guard {
   // The graphics never change, and nor do any element's limits.
   claim every method { @background == old @background and @sprites == old @sprites }
   claim every method { has_same_limits(@places(), (old self).places()) }
+  claim every method { identical(@inks, old @inks) }
 
   // Nothing moves or dims while a customer is using the screen.
   claim every method {
@@ -206,8 +212,9 @@ pub fn Guard.advance(edit self, frames: Frames) fails TooManyFrames {
   @ledger.advance(frames)
 }
 
-// Adjusts each element's brightness, and moves it to the nearby place that spreads the wear best.
-// Returns the parts of the screen that it redrew. During a session it does nothing.
+// Adjusts each element's brightness, and moves it to the nearby place that spreads the wear best,
+// while keeping it readable. Returns the parts of the screen that it redrew. During a session it
+// does nothing.
 pub fn Guard.rebalance(edit self, policy: Policy = Policy {}) -> List<Rect> {
   claim if old @is_in_session { result.is_empty() and identical(self, old self) }
   claim is_same_outside(result, @screen(), (old self).screen())
@@ -217,7 +224,16 @@ pub fn Guard.rebalance(edit self, policy: Policy = Policy {}) -> List<Rect> {
 
   claim every i, graphic in @sprites {
     @is_in_session
-      or is_best_step(i, (old self).places(), @places(), graphic, @background, old @ledger, policy)
+      or is_best_step(
+        i,
+        (old self).places(),
+        @places(),
+        graphic,
+        @inks[i],
+        @background,
+        old @ledger,
+        policy,
+      )
   }
 
   if @is_in_session { return [] }
@@ -225,6 +241,7 @@ pub fn Guard.rebalance(edit self, policy: Policy = Policy {}) -> List<Rect> {
   var parts = List<Rect>()
   for index in 0..@sprites.size {
     invariant has_places(@sprites, @layout.places)
+    invariant are_readable(@inks, @layout.places)
     invariant every i, was in (old self).places() {
       now = @layout.places[i]
       if i < index {
@@ -240,6 +257,7 @@ pub fn Guard.rebalance(edit self, policy: Policy = Policy {}) -> List<Rect> {
         (old self).places(),
         @layout.places,
         @sprites[i],
+        @inks[i],
         @background,
         @ledger,
         policy,
@@ -298,7 +316,9 @@ fn dim_and_move(
   proved require placed.screen == counted.screen.bounds() and placed.screen == background.bounds()
   proved require placed.places[index].bounds
     == graphic.bounds_at(placed.places[index].bounds.corner())
+  proved require ink.is_for(graphic, background) and is_readable(ink, placed.places[index])
   claim placed.differs_only_at(index, old placed)
+  claim is_readable(ink, placed.places[index])
   claim is_good_step(
     (old placed).places[index],
     placed.places[index],
@@ -313,6 +333,7 @@ fn dim_and_move(
     (old placed).places,
     placed.places,
     graphic,
+    ink,
     background,
     counted,
     policy,
@@ -395,7 +416,18 @@ pub spec fn Guard.is_made_of(self, background: Picture, elements: [Element]) -> 
       @sprites.get(index) == element.sprite
         and @places()[index].area == element.area
         and @places()[index].min_brightness == element.min_brightness
+        and @inks.get(index) is some(ink)
+        and ink.design.start == element.at
+        and ink.design.least_visibility == element.least_visibility
     }
+}
+
+spec fn are_readable(inks: [Ink], places: [Place]) -> Bool {
+  inks.size == places.size and every index, place in places { is_readable(inks[index], place) }
+}
+
+spec fn is_readable(ink: Ink, place: Place) -> Bool {
+  ink.design.is_readable(place.bounds.corner(), place.brightness)
 }
 
 // It keeps to the policy, and only moves to a place that scores better, at the new brightness.
@@ -414,12 +446,13 @@ spec fn is_good_step(
     and (to == from or trial.score(to) < trial.score(from))
 }
 
-// No free place in reach scores better than the one that the element took.
+// No free, readable place in reach scores better than the one that the element took.
 spec fn is_best_step(
   index: Int,
   before: [Place],
   after: [Place],
   graphic: Sprite,
+  ink: Ink,
   background: Picture,
   counted: Ledger,
   policy: Policy,
@@ -429,7 +462,8 @@ spec fn is_best_step(
   trial = Trial { ledger: counted, background, sprite: graphic, brightness: now.brightness }
   every corner: Point {
     if is_free(index, corner, before, after, background.bounds())
-        and is_near(corner, was.bounds.corner(), policy.max_shift) {
+        and is_near(corner, was.bounds.corner(), policy.max_shift)
+        and ink.design.is_readable(corner, now.brightness) {
       trial.score(now.bounds.corner()) <= trial.score(corner)
     }
   }

@@ -2,8 +2,9 @@
 // proofs, and the package's users can't import it.
 
 import ./burnguard {
-  Color, Element, Frames, Guard, HistoryError, Picture, Pixels, Point, Policy, Wear,
+  Color, Element, Frames, Guard, HistoryError, Picture, Pixels, Point, Policy, Subpixel, Wear,
 }
+import ./src/plain_visibility { Design, visibility }
 
 pub proof fn no_pixel_has_two_elements(guard: Guard, x: Int, y: Int) {
   claim every i, first in guard.places() {
@@ -57,6 +58,81 @@ pub proof fn no_element_is_hidden_or_too_dim(
 
 spec fn is_lit(shown: Int, drawn: Int, least_percent: Int) -> Bool {
   shown <= drawn and shown * 100 >= drawn * least_percent
+}
+
+// Each pixel of an element's ink stands out on the screen by the least visibility, or by as much as
+// it did on the first welcome screen if that's less. Here x and y are in the sprite.
+pub proof fn no_ink_fades_into_the_background(
+  first: Guard,
+  guard: Guard,
+  background: Picture,
+  elements: [Element],
+  index: Size,
+  x: Int,
+  y: Int,
+) {
+  require first.is_as_given(background, elements), index < elements.size
+  require guard.is_made_of(background, elements), not guard.is_in_session
+
+  spec pixels = elements[index].sprite.colors.bounds()
+  spec start = first.places()[index].bounds.corner()
+  spec corner = guard.places()[index].bounds.corner()
+  spec given = stands_out_by(first.screen(), background, start, x, y)
+  spec is_ink = pixels.has_pixel(x, y) and every other_x: Int, other_y: Int {
+    if pixels.has_pixel(other_x, other_y) {
+      2 * given >= stands_out_by(first.screen(), background, start, other_x, other_y)
+    }
+  }
+
+  claim if is_ink {
+    stands_out_by(guard.screen(), background, corner, x, y)
+      >= min(Int(elements[index].least_visibility), given)
+  }
+
+  spec design = Design {
+    sprite: elements[index].sprite,
+    background,
+    start,
+    least_visibility: elements[index].least_visibility,
+  }
+
+  prove design.is_readable(corner, guard.places()[index].brightness)
+  visibility_is_what_the_screen_shows(first, background, elements, index)
+  visibility_is_what_the_screen_shows(guard, background, elements, index)
+  prove if is_ink { design.is_ink(x, y) }
+}
+
+proof fn visibility_is_what_the_screen_shows(
+  guard: Guard,
+  background: Picture,
+  elements: [Element],
+  index: Size,
+) {
+  require guard.is_made_of(background, elements), not guard.is_in_session, index < elements.size
+
+  spec sprite = elements[index].sprite
+  spec place = guard.places()[index]
+
+  claim every x: Int, y: Int {
+    if sprite.colors.bounds().has_pixel(x, y) {
+      stands_out_by(guard.screen(), background, place.bounds.corner(), x, y)
+        == visibility(sprite, background, place.bounds.corner(), place.brightness, x, y)
+    }
+  }
+}
+
+spec fn stands_out_by(screen: Picture, background: Picture, corner: Point, x: Int, y: Int) -> Int {
+  opaque
+  red = Subpixel { x: corner.x + x, y: corner.y + y, channel: 0 }
+  (green, blue) = (Subpixel { ..red, channel: 1 }, Subpixel { ..red, channel: 2 })
+  max(
+    gap(screen, background, red),
+    max(gap(screen, background, green), gap(screen, background, blue)),
+  )
+}
+
+spec fn gap(screen: Picture, background: Picture, spot: Subpixel) -> Int {
+  (Int(screen.level(spot)) - background.level(spot)).abs()
 }
 
 pub type Call =

@@ -49,7 +49,9 @@ pub fn safe_brightness(
 ) -> Percent {
   proved require place.bounds == sprite.bounds_at(place.bounds.corner())
   proved require background.bounds().contains(place.bounds)
+  proved require ink.is_for(sprite, background)
   claim min(wanted, place.brightness) <= result <= max(wanted, place.brightness)
+  claim result == place.brightness or ink.design.is_readable(place.bounds.corner(), result)
 
   var step = wanted - place.brightness
   max_contrast: i128? = if step < 0 { contrast(sprite, place, background) } else { none }

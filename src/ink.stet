@@ -7,30 +7,67 @@
 import ./geometry { Pixels, Point }
 import ./layout { Percent }
 import ./picture { Picture, channels }
+import ./plain_visibility { Design, level_difference, visibility }
 import ./sprite { Sprite, blended, dimmed }
 
 pub type Ink {
   // Row by row, the visibility that each pixel has to keep. It's 0 for those that aren't ink.
   needs: List<List<u8>>,
+  // What it was worked out from.
+  pub readonly design: ProofOnly<Design>,
+}
+  claim @needs.size == @design.sprite.colors.height
+  claim every row in @needs { row.size == @design.sprite.colors.width }
+  claim every y, row in @needs {
+    every x, need in row {
+      need
+        == if @design.is_ink(x, y) {
+          min(Int(@design.least_visibility), @design.given_visibility(x, y))
+        } else {
+          0
+        }
+    }
+  }
+
+pub spec fn Ink.is_for(self, sprite: Sprite, background: Picture) -> Bool {
+  @design.sprite == sprite and @design.background == background
 }
 
 pub fn Ink.new(sprite: Sprite, background: Picture, start: Point, least_visibility: u8) -> Ink {
   proved require background.bounds().contains(sprite.bounds_at(start))
+  spec design = Design { sprite, background, start, least_visibility }
+
+  claim result.design == design
 
   rows = List.filled_by(sprite.colors.height, y => visibilities(sprite, background, start, 100, y))
-  var greatest = u8(0)
-  for row in rows {
-    for given in row { greatest = max(greatest, given) }
+  greatest = greatest_of(rows)
+  prove every x: Int, y: Int {
+    if sprite.colors.bounds().has_pixel(x, y) { rows[y][x] == design.given_visibility(x, y) }
+  }
+
+  prove every y, row in rows {
+    every x, given in row { design.is_ink(x, y) == (2 * Int(given) >= greatest) }
   }
 
   needs = rows.map(row => {
     row.map(given => if 2 * Int(given) >= greatest { min(given, least_visibility) } else { 0 })
   })
 
-  Ink { needs }
+  Ink { needs, design: proof_only(design) }
 }
 
-// The sprite and the background have to be the ones that the ink was made from.
+fn greatest_of(rows: [List<u8>]) -> u8 {
+  claim every row in rows {
+    every value in row { value <= result }
+  }
+
+  claim result == 0 or any row in rows { row.has(result) }
+
+  var greatest = u8(0)
+  for row in rows { greatest = max(greatest, row.max() else 0) }
+  greatest
+}
+
 pub fn Ink.is_readable(
   self,
   sprite: Sprite,
@@ -39,6 +76,8 @@ pub fn Ink.is_readable(
   brightness: Percent,
 ) -> Bool {
   proved require background.bounds().contains(sprite.bounds_at(corner))
+  proved require @is_for(sprite, background)
+  claim result == @design.is_readable(corner, brightness)
 
   for y, needs in @needs {
     if needs.all(need => need == 0) { continue }
@@ -62,6 +101,12 @@ fn visibilities(
   brightness: Percent,
   y: Pixels,
 ) -> List<u8> {
+  proved require background.bounds().contains(sprite.bounds_at(corner)) and y < sprite.colors.height
+  claim result.size == sprite.colors.width
+  claim every x, found in result {
+    found == visibility(sprite, background, corner, brightness, x, y)
+  }
+
   width = sprite.colors.width
   behind = background.row(corner.x, corner.y + y, width)
   measure_row(sprite.colors.row(0, y, width), sprite.opacities.row(0, y, width), behind, brightness)

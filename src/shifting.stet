@@ -24,13 +24,18 @@ pub fn best_corner(
   proved require index < layout.places.size
   proved require layout.places[index].bounds
     == sprite.bounds_at(layout.places[index].bounds.corner())
+  proved require ink.is_for(sprite, background)
   spec start = layout.places[index].bounds.corner()
-  spec trial = Trial { ledger, background, sprite, brightness: layout.places[index].brightness }
+  spec brightness = layout.places[index].brightness
+  spec trial = Trial { ledger, background, sprite, brightness }
 
   claim layout.allows(index, result) and is_near(result, start, max_shift)
   claim result == start or trial.score(result) < trial.score(start)
+  claim result == start or ink.design.is_readable(result, brightness)
   claim every other: Point {
-    if layout.allows(index, other) and is_near(other, start, max_shift) {
+    if layout.allows(index, other)
+        and is_near(other, start, max_shift)
+        and ink.design.is_readable(other, brightness) {
       trial.score(result) <= trial.score(other)
     }
   }
@@ -52,8 +57,20 @@ pub fn best_corner(
 
   // Testing whether a corner is readable takes a pass over the sprite, so only a new best is
   // tested.
-  var best = corners.find(here) else panic("an element may always stay where it is")
+  staying = corners.find(here) else panic("an element may always stay where it is")
+  prove every at, rank in ranks {
+    rank.0 == scores[at] and if rank < ranks[staying] { scores[at] < scores[staying] }
+  }
+
+  var best = staying
   for at, corner in corners {
+    invariant 0 <= best < corners.size
+    invariant best == staying
+      or (scores[best] < scores[staying] and ink.design.is_readable(corners[best], brightness))
+    invariant every i in 0..at {
+      if ink.design.is_readable(corners[i], brightness) { scores[best] <= scores[i] }
+    }
+
     if ranks[at] < ranks[best] and ink.is_readable(sprite, background, corner, place.brightness) {
       best = at
     }
@@ -83,7 +100,11 @@ fn corners_within(window: Rect, bounds: Rect) -> List<Point> {
   corners
 }
 
-fn squared_distance(a: Point, b: Point) -> Int { (a.x - b.x).pow(2) + (a.y - b.y).pow(2) }
+fn squared_distance(a: Point, b: Point) -> Int {
+  claim result >= 0 and if a == b { result == 0 }
+
+  (a.x - b.x).pow(2) + (a.y - b.y).pow(2)
+}
 
 pub spec fn is_near(a: Point, b: Point, max_shift: Int) -> Bool {
   (a.x - b.x).abs() <= max_shift and (a.y - b.y).abs() <= max_shift
