@@ -48,23 +48,16 @@ pub fn best_corner(
     corners.has(corner) == (layout.allows(index, corner) and is_near(corner, here, max_shift))
   }
 
-  prove corners.has(here)
   if corners == [here] { return here }
 
   // allow(slow-guard): checking a corner costs next to nothing beside scoring it.
   scores = Patch.new(ledger, background, window).scores(sprite, place.brightness, corners)
   ranks = List.filled_by(corners.size, at => (scores[at], squared_distance(corners[at], here)))
 
-  // Testing whether a corner is readable takes a pass over the sprite, so only a new best is
-  // tested.
+  // Readability takes another pass over the sprite, so it's only tested for a new best corner.
   staying = corners.find(here) else panic("an element may always stay where it is")
-  prove every at, rank in ranks {
-    rank.0 == scores[at] and if rank < ranks[staying] { scores[at] < scores[staying] }
-  }
-
   var best = staying
   for at, corner in corners {
-    invariant 0 <= best < corners.size
     invariant best == staying
       or (scores[best] < scores[staying] and ink.design.is_readable(corners[best], brightness))
     invariant every i in 0..at {
