@@ -41,8 +41,7 @@ fn main() {
 
 That prints `redraw 102 x 42` and `red wear 6502500`. Each frame adds the square of a channel's level
 to its total. **Call `advance` before any call that changes the screen,** since it counts what's on
-the screen at that moment. **Choose each area and minimum so that the element stays readable,** since
-the wear is most even when it matches its background.
+the screen at that moment.
 
 | Call | What it does | At 1920 x 1080 |
 |-|-|-|
@@ -56,11 +55,34 @@ the wear is most even when it matches its background.
 | `history()`, `Guard.resume(background, elements, history)` | Carry the totals across a restart, as plain data for you to save. | 15 ms |
 
 The times are from bench/, on one server core, with graphics over a quarter of the screen. Counting
-every frame would take 5 ms a frame there. A Guard holds 30 bytes for each pixel, and its sprites.
+every frame would take 5 ms a frame there. Keeping the elements readable adds about a tenth to that
+time for `rebalance`. A Guard holds 30 bytes for each pixel of the screen, and about 7 for each pixel
+of its sprites.
 
 `Policy` (in burnguard.stet) sets the size of each step and how soon elements dim. `Forecast` (in
 src/ghost.stet) sets how fast the panel ages. Both are optional, and their defaults are rough figures
 for 60 frames a second, and not measurements of a panel.
+
+## Every element stays readable
+
+An element never moves, dims or brightens into its background, unless you ask for that.
+
+- A pixel's *visibility* is the largest difference, among its three channels, between the level
+  shown and the background's level there.
+- Each `Element` has a `least_visibility`, from 0 to 255. It's 48 unless you give one. With 0, the
+  element may fade away, which spreads the wear best.
+- A sprite pixel's *given* visibility is what it has where you put the element, fully lit. The
+  element's *ink* is those pixels whose given visibility is at least half of the greatest in that
+  element. So soft edges, and a backing that matches the page, don't hold it back. Nor does a faint
+  caption beside a bright logo, so make that an element of its own.
+- An element is *readable* when each pixel of its ink has at least the least visibility, or its own
+  given visibility if that's smaller. So every element starts readable, and no layout is refused
+  for this.
+
+`rebalance` halves a step of brightness, up or down and perhaps to nothing, until it leaves the
+element readable where it stands. The element then takes the best of the places that are free, in
+reach and readable at its new brightness. **A busy background may leave an element few places to
+go,** or none, since one pixel of ink that matches it rules a place out.
 
 ## Limits
 
@@ -97,13 +119,14 @@ burnguard.stet and src/layout.stet, and proved.stet restates the main ones a pix
   at or above its minimum brightness. `new` accepts every layout that starts that way.
 - Outside a session, `screen()` is exactly the given background with each sprite blended over it,
   where and as bright as `places()` reports. So no solid pixel is hidden, or below its minimum.
+- Every element is readable, going by the position and the least visibility that it was given.
 - Only `rebalance` moves or dims an element. It reports every pixel that it changes, and keeps
   within the policy's steps.
 - An element only moves to a place that scores better than staying, at the brightness that it's then
   shown at. A score is the sum of the glow that it adds to each subpixel times the wear there, with
   the wear rounded as NOTES.md says.
 - Outside a session, `rebalance` gives each element in turn a place with the best score of those
-  that are free and in reach.
+  that are free, in reach and readable at its new brightness.
 
 **Sessions**
 - No call moves or dims an element during a session, and `rebalance` then changes nothing at all.
@@ -124,7 +147,8 @@ number of frames, or begin a session when a customer arrives. They say nothing o
 - That dimming never adds to an element's contrast with the background that it covers.
 - The ghost image, against its formula in double precision.
 - That many small moves add up to more even wear and a fainter ghost, in a few examples.
-- The defaults of `Policy` and `Forecast`, which case of an error is given, and making a `Picture`.
+- The defaults of `Element`, `Policy` and `Forecast`, which case of an error is given, and making a
+  `Picture`.
 
 ## What's checked at run time
 
