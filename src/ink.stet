@@ -7,7 +7,7 @@
 import ./geometry { Pixels, Point }
 import ./layout { Percent }
 import ./picture { Picture, channels }
-import ./plain_visibility { Design, level_difference, visibility }
+import ./plain_visibility { Design, visibility }
 import ./sprite { Sprite, blended, dimmed }
 
 pub type Ink {

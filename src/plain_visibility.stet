@@ -67,7 +67,7 @@ spec fn difference(
 }
 
 // How far the level that one subpixel shows is from the background's.
-pub spec fn level_difference(level: u8, brightness: Percent, opacity: u8, behind: u8) -> Int {
+spec fn level_difference(level: u8, brightness: Percent, opacity: u8, behind: u8) -> Int {
   opaque
 
   claim result >= 0
