@@ -14,6 +14,12 @@ None.
    the rounded wear that scores use.
 8. Every element is readable on the welcome screen, after any calls. README.md defines the word.
 9. No free, readable place in reach scores better than the one that an element takes.
+10. Restored from its own save with the same background and elements, a guard answers all later
+    calls exactly as the saved one would have, once any session had ended.
+11. A save that's cut short, has bytes added at its end, or has any one byte changed is never used.
+12. Whatever the bytes, restoring never crashes, and any guard that it gives keeps all these rules.
+13. Restoring keeps a save's frames and totals whole, or fails. It never starts from no wear instead.
+14. The same contents always give the same save, whose totals take at most 25 bytes a pixel.
 
 ## Other rules that a user would notice
 - An element takes up its whole rectangle, clear pixels included. Rectangles may touch.
@@ -31,5 +37,11 @@ None.
 - Only where a step ends has to be readable. So an element may jump a thin stripe of its own color,
   and a long step may take it from lighter than its background to darker.
 - To blank the screen at night, begin a session and draw black. `draw` fails outside a session.
-- A history holds only the wear. After a restart, elements start where they're given, fully lit.
+- A history holds only the wear. After `resume`, elements start where they're given, fully lit.
+- A refused save gets one reason, the first that applies: damaged by its length or checksum, of an
+  unknown version, for another size, and then damaged by what it holds.
+- No guard could hold a corner past the screen's right or bottom edge, so that save is damaged. A
+  corner just on that edge, or one that two elements share, is possible, since a sprite may be empty.
+- Names match only if their bytes do, so case and Unicode form matter.
+- A restored guard saves only the elements that it was given. Saved ones left over are forgotten.
 - `advance` fails, and counts nothing, past 74,000 years of frames at 60 a second.
