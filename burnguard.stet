@@ -17,6 +17,7 @@ import ./src/layout { Layout }
 import ./src/ledger { Ledger, changes_add_up, max_frames, wear_from }
 import ./src/picture
 import ./src/plain_score { Trial }
+import ./src/saving { Save, SavedElement, encode }
 import ./src/shifting { best_corner, is_near }
 import ./src/sprite
 import ./src/welcome {
@@ -54,6 +55,8 @@ pub data Element {
   // Each pixel of its ink stays this many levels from the background's in some channel, or as many
   // as it started with if that's fewer. With 0, it may fade away. README.md has the whole rule.
   least_visibility: u8 = 48,
+  // Identifies it in a save, across updates. Elements that share a name pair off in order.
+  name: Text = "",
 }
 
 fn Element.first_place(self) -> Place {
@@ -78,6 +81,7 @@ pub type Guard {
   background: Picture,
   sprites: List<Sprite>,
   inks: List<Ink>,
+  names: List<Text>,
   layout: Layout,
   ledger: Ledger,
   pub readonly is_in_session: Bool = false,
@@ -85,6 +89,7 @@ pub type Guard {
   // The layout's rules are about the real screen and the real sprites.
   claim @layout.screen == @background.bounds() and @screen().bounds() == @background.bounds()
   claim has_places(@sprites, @places())
+  claim @names.size == @sprites.size
   claim @inks.size == @sprites.size
     and every i, ink in @inks { ink.is_for(@sprites[i], @background) }
 
@@ -106,6 +111,7 @@ pub type Guard {
   claim every method { @background == old @background and @sprites == old @sprites }
   claim every method { has_same_limits(@places(), (old self).places()) }
   claim every method { identical(@inks, old @inks) }
+  claim every method { @names == old @names }
 
   // Nothing moves or dims while a customer is using the screen.
   claim every method {
@@ -160,8 +166,9 @@ fn start(take background: Picture, elements: [Element], take counted: Ledger) ->
   inks = elements.map(
     element => Ink.new(element.sprite, background, element.at, element.least_visibility)
   )
+  names = elements.map(element => element.name)
   redraw(edit counted, background.bounds(), background, sprites, placed)
-  Guard { background, sprites, inks, layout: placed, ledger: counted }
+  Guard { background, sprites, inks, names, layout: placed, ledger: counted }
 }
 
 // What the display should be showing. This is the picture whose frames are counted.
@@ -191,6 +198,20 @@ pub fn Guard.history(self) -> History {
   claim @has_history(result)
 
   @ledger.history()
+}
+
+// The wear, and each element's name, position and brightness, as bytes to keep across a restart.
+pub fn Guard.save(self) -> List<u8> {
+  elements = List.filled_by(@names.size, index => {
+    place = @layout.places[index]
+    SavedElement {
+      name: @names[index],
+      corner: place.bounds.corner(),
+      brightness: place.brightness,
+    }
+  })
+
+  encode(Save { history: @ledger.history(), elements })
 }
 
 // How a plain backdrop is expected to look on the worn display.

@@ -1,4 +1,5 @@
 import ./src/samples { gray, point, rect }
+import ./src/saving { decode }
 
 fn block(bounds: Rect, area: Rect, level: u8 = 255) -> Element {
   colors = Picture.filled(bounds.width, bounds.height, gray(level))
@@ -226,4 +227,32 @@ test "a history that's damaged, or from another screen, is refused" {
 
   damaged = History { ..good, totals: [0, 0, 0, 0, 0, each(-1, 65_026)] }
   expect Guard.resume(black, [], damaged) fails HistoryError(:impossible_total)
+}
+
+test "a save holds the wear so far, and each element as it now is, even in a session" {
+  dot = Element { ..block(rect(2, 2, 1, 1), rect(0, 0, 5, 5)), min_brightness: 50, name: "dot" }
+  unnamed = block(rect(4, 3, 1, 1), rect(4, 3, 1, 1))
+  var guard = Guard.new(Picture.filled(5, 5, gray(0)), [dot, unnamed])
+  guard.advance(9)
+  _ = guard.rebalance(Policy { full_dim_lead: 1 })
+  if each(false, true) { guard.begin_session() }
+  guard.advance(1)
+
+  saved = decode(guard.save(), guard.screen())
+  expect saved.history == guard.history()
+  expect saved.elements == [
+    SavedElement { name: "dot", corner: point(2, 1), brightness: 99 },
+    SavedElement { name: "", corner: point(4, 3), brightness: 100 },
+  ]
+}
+
+test "the same contents give the same save, whenever the tiles were settled" {
+  var quiet = lone_dot(), busy = lone_dot()
+  quiet.advance(9)
+  busy.advance(4)
+  busy.begin_session()
+  busy.draw(Picture.filled(5, 5, gray(10)), point(0, 0))
+  busy.end_session()
+  busy.advance(5)
+  expect busy.save() == quiet.save()
 }
