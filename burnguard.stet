@@ -9,6 +9,7 @@ pub module
 // A panic would take a kiosk out of service, so each index, range and sum has to be proved safe.
 must not panic
 
+import ./src/choosing { choose_save }
 import ./src/dimming { next_brightness, safe_brightness, wear_lead }
 import ./src/geometry
 import ./src/ghost { render_ghost }
@@ -16,6 +17,7 @@ import ./src/ink { Ink }
 import ./src/layout { Layout }
 import ./src/ledger { Ledger, changes_add_up, max_frames, wear_from }
 import ./src/picture
+import ./src/placing { carried_place, pair_off, resolve_overlaps }
 import ./src/plain_score { Trial }
 import ./src/saving { Save, SavedElement, encode }
 import ./src/shifting { best_corner, is_near }
@@ -41,6 +43,9 @@ pub type Wear = ledger.Wear
 pub type TooManyFrames = ledger.TooManyFrames
 pub type History = ledger.History
 pub type HistoryError = ledger.HistoryError
+pub type SaveError = saving.SaveError
+pub type Refusal = choosing.Refusal
+pub type NoUsableSave = choosing.NoUsableSave
 pub type HalfLife = ghost.HalfLife
 pub type Forecast = ghost.Forecast
 
@@ -62,6 +67,12 @@ pub data Element {
 fn Element.first_place(self) -> Place {
   bounds = @sprite.bounds_at(@at)
   Place { bounds, brightness: 100, area: @area, min_brightness: @min_brightness }
+}
+
+fn Element.ink(self, background: Picture) -> Ink {
+  proved require background.bounds().contains(@sprite.bounds_at(@at))
+
+  Ink.new(@sprite, background, @at, @least_visibility)
 }
 
 // How much one call of `rebalance` may do.
@@ -161,11 +172,58 @@ pub fn Guard.resume(take background: Picture, elements: [Element], take history:
 fn start(take background: Picture, elements: [Element], take counted: Ledger) -> Guard {
   proved require counted.screen == background
 
-  placed = Layout.new(background.bounds(), elements.map(element => element.first_place()))
+  placed = given_layout(background, elements)
+  inks = elements.map(element => element.ink(background))
+  assemble(background, elements, inks, placed, counted)
+}
+
+pub data Restored {
+  guard: Guard,
+  // The position in the list of the save that was used.
+  used: Size,
+  // Each unusable save, in order. One that's just older isn't here.
+  refusals: List<Refusal>,
+  // For each element, whether it carried on from the save, or else started afresh.
+  carried_on: List<Bool>,
+}
+
+// Carries on from the usable save with the most frames. The graphics needn't be the ones that it
+// was saved with. An element that can't carry on starts where it's given, fully lit.
+pub fn Guard.restore(take background: Picture, elements: [Element], saves: [List<u8>]) -> Restored
+    fails LayoutError | NoUsableSave {
+  given = given_layout(background, elements)
+  (choice, refusals) = choose_save(saves, background)
+  Save { history, elements: saved } = take choice.save
+
+  inks = elements.map(element => element.ink(background))
+  matches = pair_off(elements.map(element => element.name), saved)
+  var carried = List.filled_by(elements.size, index => {
+    graphic = elements[index].sprite
+    carried_place(given.places[index], try matches[index], graphic, inks[index], background)
+  })
+
+  placed = resolve_overlaps(given, edit carried)
+  counted = Ledger.resume(background, history) catch _ { panic("a usable save's wear is possible") }
+  Restored {
+    guard: assemble(background, elements, inks, placed, counted),
+    used: choice.index,
+    refusals,
+    carried_on: carried.map(place => place is not none),
+  }
+}
+
+fn given_layout(background: Picture, elements: [Element]) -> Layout {
+  Layout.new(background.bounds(), elements.map(element => element.first_place()))
+}
+
+fn assemble(
+  take background: Picture,
+  elements: [Element],
+  take inks: List<Ink>,
+  take placed: Layout,
+  take counted: Ledger,
+) -> Guard {
   sprites = elements.map(element => element.sprite)
-  inks = elements.map(
-    element => Ink.new(element.sprite, background, element.at, element.least_visibility)
-  )
   names = elements.map(element => element.name)
   redraw(edit counted, background.bounds(), background, sprites, placed)
   Guard { background, sprites, inks, names, layout: placed, ledger: counted }
