@@ -1,8 +1,9 @@
 // Runs random kiosks through the public calls, beside a model that redraws the whole screen from
 // scratch and counts every frame.
 
-import burnguard { Element, Guard, Picture, Place, Policy, Rect }
+import burnguard { Element, Guard, NoUsableSave, Picture, Place, Policy, Rect }
 import random { Rng }
+import ../src/envelope { contents_of, enclose }
 import ../src/samples {
   count_each_frame, noise, plain_level, random_least_visibility, random_part, random_sprite, rect,
 }
@@ -11,7 +12,7 @@ import ../src/samples {
 const width = 70
 const height = 12
 
-type Step = wait | rebalance | wait_and_rebalance | touch | show_page | leave | restart
+type Step = wait | rebalance | wait_and_rebalance | touch | show_page | leave | restart | restore
 
 test "a kiosk keeps every rule, whatever happens to it" (seed: u32, steps: List<Step>) {
   set_time_limit(120s)
@@ -48,6 +49,11 @@ test "a kiosk keeps every rule, whatever happens to it" (seed: u32, steps: List<
       }
       :restart => {
         guard = Guard.resume(background, elements, guard.history())
+        has_customer = false
+      }
+      :restore => {
+        guard = Guard.restore(background, elements, [guard.save()]).guard
+        expect guard.places() == before
         has_customer = false
       }
     }
@@ -149,4 +155,63 @@ fn glow_times_wear(guard: Guard) -> Int {
   var sum = 0
   for at, total in guard.history().totals { sum += total * Int(guard.screen().levels[at]).pow(2) }
   sum
+}
+
+test "a guard that's often restored answers every call as one that never was" (seed: u32) {
+  set_time_limit(120s)
+  var rng = random.new(seed)
+  background = noise(edit rng, width, height)
+  elements =
+    crowded_elements(edit rng).map(element => Element { ..element, name: "{rng.below(3)}" })
+  var steady = Guard.new(background, elements), restarted = Guard.new(background, elements)
+  for _ in 0..4 {
+    var same_rng = copy rng
+    expect random_calls(edit restarted, edit same_rng) == random_calls(edit steady, edit rng)
+    expect restarted.screen() == steady.screen() and restarted.places() == steady.places()
+    expect restarted.history() == steady.history() and restarted.ghost() == steady.ghost()
+    expect restarted.save() == steady.save()
+
+    restarted = Guard.restore(background, elements, [restarted.save()]).guard
+    steady.end_session()
+  }
+}
+
+// Returns the parts that rebalancing redrew.
+fn random_calls(edit guard: Guard, edit rng: Rng) -> List<Rect> {
+  var parts = List<Rect>()
+  for _ in 0..rng.below(4) {
+    guard.advance(rng.below(1 << rng.below(40)))
+    parts.append(guard.rebalance(Policy { max_dim_step: rng.below(101), full_dim_lead: 9 }))
+    if rng.below(4) == 0 {
+      part = random_part(edit rng, guard.screen().bounds())
+      guard.begin_session()
+      guard.draw(noise(edit rng, part.width, part.height), part.corner())
+    }
+  }
+
+  parts
+}
+
+test "a forged save, with new graphics, fails or gives a guard that keeps the rules" (seed: u32) {
+  set_time_limit(120s)
+  var rng = random.new(seed)
+  var saved = Guard.new(noise(edit rng, width, height), crowded_elements(edit rng))
+  _ = random_calls(edit saved, edit rng)
+
+  // The first 64 bytes have every field, and the first run.
+  var contents = copy try contents_of(saved.save())
+  for _ in 0..rng.below(3) { contents[rng.below(64)] = u8(rng.below(1 << rng.below(9))) }
+
+  background = noise(edit rng, width, height)
+  elements = crowded_elements(edit rng)
+  restored = Guard.restore(background, elements, [enclose(contents)]) catch NoUsableSave(_) {
+    expect enclose(contents) != saved.save()
+    return
+  }
+
+  var guard = copy restored.guard
+  for _ in 0..2 {
+    expect guard.screen().levels == welcome_screen(background, elements, guard.places())
+    rebalance(edit guard, edit rng)
+  }
 }

@@ -1,6 +1,7 @@
 // Checks that a guard carries on from its save, even if the graphics have changed.
 
-import burnguard { Element, Guard, NoUsableSave, Picture, Policy, Refusal, Sprite }
+import burnguard { Color, Element, Guard, NoUsableSave, Picture, Policy, Refusal, Sprite }
+import ../demo/art { lettering }
 import ../src/samples { gray, point, rect }
 
 fn white(width: Int) -> Sprite { Sprite.opaque(Picture.filled(width, 1, gray(255))) }
@@ -147,4 +148,34 @@ test "a bad layout is refused first, even if the saved places would do" {
   expect Guard.restore(strip(), [dot("a", 1), dot("b", 1)], saves) fails :overlap(0, 1)
   expect Guard.restore(strip(), [dot("a", 0), dot("b", 3)], saves) fails :outside_area(1)
   expect Guard.restore(strip(), [dot("a", 6), dot("b", 1)], saves) fails :off_screen(0)
+}
+
+test "restarting every night for a year is the same as never restarting" {
+  set_time_limit(300s)
+  navy = Picture.filled(240, 136, Color { red: 8, green: 16, blue: 40 })
+  amber = Color { red: 255, green: 190, blue: 0 }
+  graphics = [
+    (lettering("TO", 1, gray(255)), point(40, 30)),
+    (lettering("US", 1, gray(230)), point(60, 40)),
+    (Sprite.opaque(Picture.filled(8, 8, amber)), point(180, 90)),
+  ]
+
+  elements = graphics.map(((sprite, at)) => {
+    Element { sprite, at, area: sprite.bounds_at(at).grown(16, navy.bounds()), min_brightness: 60 }
+  })
+
+  var steady = Guard.new(navy, elements), restarted = Guard.new(navy, elements)
+  for hour in 1..=8760 {
+    steady.advance(216_000)
+    restarted.advance(216_000)
+    expect restarted.rebalance() == steady.rebalance()
+    if hour % 24 == 0 {
+      restarted = Guard.restore(navy, elements, [restarted.save()]).guard
+      expect restarted.history() == steady.history()
+    }
+
+    expect restarted.places() == steady.places()
+  }
+
+  expect steady.places().all(place => place.brightness < 100)
 }
