@@ -60,6 +60,15 @@ fn time_screen(width: Int, height: Int) {
   time("ghost", 5, _ => { checksum += guard.ghost().levels[0] })
   time("history", 5, _ => { checksum += guard.history().totals[0] })
 
+  // No two neighbors are equally worn here, which is the worst case for a save.
+  saves: List<List<u8>> = [guard.save(), guard.save()]
+  time("save {saves[0].size} bytes", 5, _ => { checksum += guard.save().size })
+  for count in 1..=2 {
+    time("restore from {count.with_noun("save", "saves")}", 5, _ => {
+      checksum += Guard.restore(pages[0], elements, saves[..count]).guard.frames()
+    })
+  }
+
   // Printing this keeps the compiler from dropping the work.
   Console.print("  checksum {checksum}")
 }
