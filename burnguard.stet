@@ -9,7 +9,7 @@ pub module
 // A panic would take a kiosk out of service, so each index, range and sum has to be proved safe.
 must not panic
 
-import ./src/choosing { choose_save }
+import ./src/choosing { choose_save, is_newest }
 import ./src/dimming { next_brightness, safe_brightness, wear_lead }
 import ./src/geometry
 import ./src/ghost { render_ghost }
@@ -19,7 +19,8 @@ import ./src/ledger { Ledger, changes_add_up, max_frames, wear_from }
 import ./src/picture
 import ./src/placing { carried_place, pair_off, resolve_overlaps }
 import ./src/plain_score { Trial }
-import ./src/saving { Save, SavedElement, encode }
+import ./src/plain_visibility { Design }
+import ./src/saving { Save, SavedElement, decode, encode }
 import ./src/shifting { best_corner, is_near }
 import ./src/sprite
 import ./src/welcome {
@@ -67,12 +68,6 @@ pub data Element {
 fn Element.first_place(self) -> Place {
   bounds = @sprite.bounds_at(@at)
   Place { bounds, brightness: 100, area: @area, min_brightness: @min_brightness }
-}
-
-fn Element.ink(self, background: Picture) -> Ink {
-  proved require background.bounds().contains(@sprite.bounds_at(@at))
-
-  Ink.new(@sprite, background, @at, @least_visibility)
 }
 
 // How much one call of `rebalance` may do.
@@ -173,7 +168,7 @@ fn start(take background: Picture, elements: [Element], take counted: Ledger) ->
   proved require counted.screen == background
 
   placed = given_layout(background, elements)
-  inks = elements.map(element => element.ink(background))
+  inks = inks_of(background, elements)
   assemble(background, elements, inks, placed, counted)
 }
 
@@ -191,11 +186,52 @@ pub data Restored {
 // was saved with. An element that can't carry on starts where it's given, fully lit.
 pub fn Guard.restore(take background: Picture, elements: [Element], saves: [List<u8>]) -> Restored
     fails LayoutError | NoUsableSave {
+  claim terminates
+  claim (fails LayoutError) == not can_start(background, elements)
+  claim succeeds
+    == (can_start(background, elements)
+      and any bytes in saves { decode(bytes, background) returns _ })
+  claim if succeeds {
+    result.guard.is_made_of(background, elements) and not result.guard.is_in_session
+  }
+
+  claim if succeeds { is_newest(result.used, saves, background) }
+  claim if succeeds {
+    save = decode(saves[result.used], background)
+    result.guard.has_history(save.history)
+      and is_placed_from(
+        save.elements,
+        result.guard.places(),
+        result.carried_on,
+        background,
+        elements,
+      )
+  }
+
   given = given_layout(background, elements)
   (choice, refusals) = choose_save(saves, background)
   Save { history, elements: saved } = take choice.save
 
-  inks = elements.map(element => element.ink(background))
+  inks = inks_of(background, elements)
+  (placed, carried_on) = place_from(saved, background, elements, inks, given)
+  counted = Ledger.resume(background, history) catch _ { panic("a usable save's wear is possible") }
+  guard = assemble(background, elements, inks, placed, counted)
+  Restored { guard, used: choice.index, refusals, carried_on }
+}
+
+// Returns where the elements go, and whether each one carried on.
+fn place_from(
+  saved: [SavedElement],
+  background: Picture,
+  elements: [Element],
+  inks: [Ink],
+  given: Layout,
+) -> (Layout, List<Bool>) {
+  proved require are_inks_of(inks, background, elements) and given.screen == background.bounds()
+  proved require given.places == elements.map(element => element.first_place())
+  claim is_layout_of(result.0, background, elements) and are_readable(inks, result.0.places)
+  claim is_placed_from(saved, result.0.places, result.1, background, elements)
+
   matches = pair_off(elements.map(element => element.name), saved)
   var carried = List.filled_by(elements.size, index => {
     graphic = elements[index].sprite
@@ -203,17 +239,18 @@ pub fn Guard.restore(take background: Picture, elements: [Element], saves: [List
   })
 
   placed = resolve_overlaps(given, edit carried)
-  counted = Ledger.resume(background, history) catch _ { panic("a usable save's wear is possible") }
-  Restored {
-    guard: assemble(background, elements, inks, placed, counted),
-    used: choice.index,
-    refusals,
-    carried_on: carried.map(place => place is not none),
-  }
+  (placed, carried.map(place => place is not none))
 }
 
 fn given_layout(background: Picture, elements: [Element]) -> Layout {
   Layout.new(background.bounds(), elements.map(element => element.first_place()))
+}
+
+fn inks_of(background: Picture, elements: [Element]) -> List<Ink> {
+  proved require can_start(background, elements)
+  claim are_inks_of(result, background, elements)
+
+  elements.map(element => Ink.new(element.sprite, background, element.at, element.least_visibility))
 }
 
 fn assemble(
@@ -223,6 +260,11 @@ fn assemble(
   take placed: Layout,
   take counted: Ledger,
 ) -> Guard {
+  proved require counted.screen == background and are_inks_of(inks, background, elements)
+  proved require is_layout_of(placed, background, elements) and are_readable(inks, placed.places)
+  claim result.is_made_of(background, elements) and not result.is_in_session
+  claim result.places() == placed.places and result.ledger.has_same_wear(old counted)
+
   sprites = elements.map(element => element.sprite)
   names = elements.map(element => element.name)
   redraw(edit counted, background.bounds(), background, sprites, placed)
@@ -260,6 +302,13 @@ pub fn Guard.history(self) -> History {
 
 // The wear, and each element's name, position and brightness, as bytes to keep across a restart.
 pub fn Guard.save(self) -> List<u8> {
+  claim decode(result, @background) returns saved and @is_saved_as(saved)
+  claim every given: List<Element> {
+    if @is_made_of(@background, given) and decode(result, @background) returns saved {
+      all_still_fit(saved.elements, @background, given)
+    }
+  }
+
   elements = List.filled_by(@names.size, index => {
     place = @layout.places[index]
     SavedElement {
@@ -480,6 +529,16 @@ pub spec fn Guard.wear(self, spot: Subpixel) -> Int { @ledger.wear(spot) }
 
 pub spec fn Guard.has_history(self, history: History) -> Bool { @ledger.has_history(history) }
 
+spec fn Guard.is_saved_as(self, saved: Save) -> Bool {
+  @has_history(saved.history)
+    and saved.elements.size == @names.size
+    and every index, element in saved.elements {
+      element.name == @names[index]
+        and element.corner == @places()[index].bounds.corner()
+        and element.brightness == @places()[index].brightness
+    }
+}
+
 pub spec fn Guard.is_as_given(self, background: Picture, elements: [Element]) -> Bool {
   not @is_in_session and @is_made_of(background, elements) and every index, element in elements {
     @places()[index].bounds == element.sprite.bounds_at(element.at)
@@ -493,12 +552,76 @@ pub spec fn Guard.is_made_of(self, background: Picture, elements: [Element]) -> 
     and @places().size == elements.size
     and every index, element in elements {
       @sprites.get(index) == element.sprite
+        and @names.get(index) == element.name
         and @places()[index].area == element.area
         and @places()[index].min_brightness == element.min_brightness
         and @inks.get(index) is some(ink)
         and ink.design.start == element.at
         and ink.design.least_visibility == element.least_visibility
     }
+}
+
+spec fn Element.design(self, background: Picture) -> Design {
+  Design { sprite: @sprite, background, start: @at, least_visibility: @least_visibility }
+}
+
+spec fn are_inks_of(inks: [Ink], background: Picture, elements: [Element]) -> Bool {
+  inks.size == elements.size
+    and every index, ink in inks { ink.design == elements[index].design(background) }
+}
+
+spec fn is_layout_of(placed: Layout, background: Picture, elements: [Element]) -> Bool {
+  placed.screen == background.bounds()
+    and placed.places.size == elements.size
+    and every index, place in placed.places {
+      place.bounds == elements[index].sprite.bounds_at(place.bounds.corner())
+        and place.area == elements[index].area
+        and place.min_brightness == elements[index].min_brightness
+    }
+}
+
+// Each element is as a saved one of its name was, or else as it's given, just as `carried_on` says.
+// If they all still fit, each is just as it was saved.
+spec fn is_placed_from(
+  saved: [SavedElement],
+  places: [Place],
+  carried_on: [Bool],
+  background: Picture,
+  elements: [Element],
+) -> Bool {
+  places.size == elements.size
+    and carried_on.size == elements.size
+    and every index, element in elements {
+      if carried_on[index] {
+        any was in saved {
+          was.name == element.name
+            and places[index].bounds.corner() == was.corner
+            and places[index].brightness == max(was.brightness, element.min_brightness)
+        }
+      } else {
+        places[index] == element.first_place()
+      }
+    }
+    and (not all_still_fit(saved, background, elements) or every index, was in saved {
+      carried_on[index]
+        and places[index].bounds.corner() == was.corner
+        and places[index].brightness == was.brightness
+    })
+}
+
+// The same names are in the same order, and as they were saved the elements break no rule.
+spec fn all_still_fit(saved: [SavedElement], background: Picture, elements: [Element]) -> Bool {
+  saved.size == elements.size and every i, element in elements {
+    bounds = element.sprite.bounds_at(saved[i].corner)
+    saved[i].name == element.name
+      and saved[i].brightness >= element.min_brightness
+      and background.bounds().contains(bounds)
+      and element.area.contains(bounds)
+      and element.design(background).is_readable(saved[i].corner, saved[i].brightness)
+      and every j in 0..i {
+        not bounds.overlaps(elements[j].sprite.bounds_at(saved[j].corner))
+      }
+  }
 }
 
 spec fn are_readable(inks: [Ink], places: [Place]) -> Bool {

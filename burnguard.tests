@@ -1,5 +1,4 @@
 import ./src/samples { gray, point, rect }
-import ./src/saving { decode }
 
 fn block(bounds: Rect, area: Rect, level: u8 = 255) -> Element {
   colors = Picture.filled(bounds.width, bounds.height, gray(level))

@@ -2,9 +2,12 @@
 // proofs, and the package's users can't import it.
 
 import ./burnguard {
-  Color, Element, Frames, Guard, HistoryError, Picture, Pixels, Point, Policy, Subpixel, Wear,
+  Color, Element, Frames, Guard, History, HistoryError, NoUsableSave, Picture, Pixels, Point,
+  Policy, Subpixel, Wear,
 }
+import ./src/envelope { a_changed_byte_shows, a_new_length_shows }
 import ./src/plain_visibility { Design, visibility }
+import ./src/saving { decode }
 
 pub proof fn no_pixel_has_two_elements(guard: Guard, x: Int, y: Int) {
   claim every i, first in guard.places() {
@@ -195,5 +198,80 @@ pub proof fn a_restart_loses_no_wear(
   claim not (Guard.resume(background, elements, guard.history()) fails HistoryError)
   claim if Guard.resume(background, elements, guard.history()) returns resumed {
     resumed.frames() == guard.frames() and resumed.wear_at(x, y) == guard.wear_at(x, y)
+  }
+}
+
+// A Guard's own save gives back the same wear, places and welcome screen.
+pub proof fn a_restored_guard_is_as_it_was(
+  guard: Guard,
+  background: Picture,
+  elements: [Element],
+  saves: [List<u8>],
+  x: Int,
+  y: Int,
+) {
+  require guard.is_made_of(background, elements), saves.size == 1, saves[0] == guard.save()
+  claim if Guard.restore(background, elements, saves) returns restored {
+    after = restored.guard
+    after.frames() == guard.frames()
+      and after.wear_at(x, y) == guard.wear_at(x, y)
+      and after.places() == guard.places()
+      and not restored.carried_on.has(false)
+      and (guard.is_in_session or after.screen().color_at(x, y) == guard.screen().color_at(x, y))
+  }
+
+  if Guard.restore(background, elements, saves) returns restored {
+    prove restored.used == 0
+    saved = decode(saves[0], background)
+    one_history_is_one_wear(guard, restored.guard, saved.history, x, y)
+    prove every carried_on in restored.carried_on { carried_on }
+    prove restored.guard.places() == guard.places()
+    if not guard.is_in_session {
+      the_same_places_look_the_same(guard, restored.guard, background, elements, x, y)
+    }
+  }
+}
+
+proof fn one_history_is_one_wear(first: Guard, second: Guard, history: History, x: Int, y: Int) {
+  require first.has_history(history), second.has_history(history)
+  claim first.wear_at(x, y) == second.wear_at(x, y)
+}
+
+proof fn the_same_places_look_the_same(
+  first: Guard,
+  second: Guard,
+  background: Picture,
+  elements: [Element],
+  x: Int,
+  y: Int,
+) {
+  require first.is_made_of(background, elements), second.is_made_of(background, elements)
+  require first.places() == second.places(), not first.is_in_session, not second.is_in_session
+  claim first.screen().color_at(x, y) == second.screen().color_at(x, y)
+}
+
+// The save that's used is never a Guard's save cut short, added to, or with one byte changed.
+pub proof fn a_damaged_save_is_never_used(
+  guard: Guard,
+  whole: [u8],
+  background: Picture,
+  elements: [Element],
+  saves: [List<u8>],
+  index: Size,
+  at: Size,
+  byte: u8,
+) {
+  require whole == guard.save(), index < saves.size, saves[index] != whole
+  require whole.starts_with(saves[index])
+    or saves[index].starts_with(whole)
+    or (at < whole.size and saves[index] == whole.with_item_at(at, byte))
+  claim if Guard.restore(background, elements, saves) returns restored { restored.used != index }
+
+  if saves[index].size < whole.size {
+    a_new_length_shows(saves[index], whole)
+  } else if saves[index].size > whole.size {
+    a_new_length_shows(whole, saves[index])
+  } else {
+    a_changed_byte_shows(whole, saves[index], at, byte)
   }
 }

@@ -7,9 +7,31 @@ import ./saving { SavedElement }
 import ./sprite { Sprite }
 
 // The saved element that each name matches, if any. Those that share a name pair off in order.
-pub fn pair_off(names: [Text], take unmatched: List<SavedElement>) -> List<SavedElement?> {
-  var matches = List<SavedElement?>()
-  for name in names {
+pub fn pair_off(names: [Text], elements: [SavedElement]) -> List<SavedElement?> {
+  spec is_same_list = names.size == elements.size
+    and every i, name in names { elements[i].name == name }
+
+  claim result.size == names.size
+  claim every i, found in result {
+    if found is some(saved) { saved.name == names[i] and elements.has(saved) }
+  }
+
+  claim if is_same_list {
+    every i, saved in elements { result[i] == saved }
+  }
+
+  var matches = List<SavedElement?>(), unmatched = copy elements
+  for done, name in names {
+    invariant matches.size == done
+    invariant every saved in unmatched { elements.has(saved) }
+    invariant every i, found in matches {
+      if found is some(saved) { saved.name == names[i] and elements.has(saved) }
+    }
+
+    invariant if is_same_list {
+      unmatched == elements[done..] and every i in 0..done { matches[i] == elements[i] }
+    }
+
     if unmatched.find_where(saved => saved.name == name) is some(at) {
       matches.push(unmatched.remove(at))
     } else {
@@ -29,6 +51,17 @@ pub fn carried_place(
   background: Picture,
 ) -> Place? {
   proved require ink.is_for(sprite, background)
+  spec wanted = Place {
+    ..given,
+    bounds: sprite.bounds_at(saved.corner),
+    brightness: max(saved.brightness, given.min_brightness),
+  }
+
+  claim result is none or result == wanted
+  claim (result is not none)
+    == (background.bounds().contains(wanted.bounds)
+      and given.area.contains(wanted.bounds)
+      and ink.design.is_readable(saved.corner, wanted.brightness))
 
   bounds = sprite.bounds_at(saved.corner)
   brightness = max(saved.brightness, given.min_brightness)
@@ -41,6 +74,23 @@ pub fn carried_place(
 // that carry on and overlap another lose their carried places at once, until none overlaps.
 pub fn resolve_overlaps(given: Layout, edit carried: [Place?]) -> Layout {
   require carried.size == given.places.size
+  proved require every wanted in carried {
+    if wanted is some(place) {
+      given.screen.contains(place.bounds)
+        and place.area.contains(place.bounds)
+        and place.brightness >= place.min_brightness
+    }
+  }
+
+  claim result.screen == given.screen and result.places.size == carried.size
+  claim every i, place in result.places { place == (carried[i] else given.places[i]) }
+  claim every i, kept in carried { kept is none or kept == (old carried)[i] }
+
+  claim every i in 0..carried.size {
+    carried[i] == (old carried)[i] or is_blocked(i, old carried, carried, given.places)
+  }
+
+  claim if are_apart(old carried, given.places) { carried == old carried }
 
   indexes = List.filled_by(carried.size, index => index)
   var places = indexes.map(index => carried[index] else given.places[index])
@@ -49,17 +99,77 @@ pub fn resolve_overlaps(given: Layout, edit carried: [Place?]) -> Layout {
   // a long chain of them from taking cubic time.
   var just_placed = indexes
   while not just_placed.is_empty() {
+    invariant places.size == carried.size
+    invariant every i, place in places { place == (carried[i] else given.places[i]) }
+    invariant every i, kept in carried { kept is none or kept == (old carried)[i] }
+    invariant every i in 0..carried.size {
+      carried[i] == (old carried)[i] or is_blocked(i, old carried, carried, given.places)
+    }
+
+    invariant if are_apart(old carried, given.places) { carried == old carried }
+    invariant every i in just_placed { 0 <= i < carried.size }
+    invariant every i, place in places {
+      every j, other in places {
+        if i != j and carried[i] is not none and place.bounds.overlaps(other.bounds) {
+          just_placed.has(j)
+        }
+      }
+    }
+
+    decreases (carried.count(place => place is not none), just_placed.size)
+
+    spec before = carried
     just_placed = indexes.filter(index => {
       carried[index] is not none and just_placed.any(other => {
         other != index and places[index].bounds.overlaps(places[other].bounds)
       })
     })
 
-    for index in just_placed {
+    prove every i, place in places {
+      every j, other in places {
+        if i != j and carried[i] is not none and place.bounds.overlaps(other.bounds) {
+          indexes[i] == i and just_placed.has(i)
+        }
+      }
+    }
+
+    prove if are_apart(old carried, given.places) { just_placed.is_empty() }
+    for done, index in just_placed {
+      invariant places.size == carried.size
+      invariant every i, place in places { place == (carried[i] else given.places[i]) }
+      invariant every i, kept in carried {
+        if just_placed[..done].has(i) { kept is none } else { kept == before[i] }
+      }
+
+      invariant carried.count(place => place is not none) + min(done, 1)
+        <= before.count(place => place is not none)
+
       carried[index] = none
       places[index] = given.places[index]
     }
   }
 
+  // allow(slow-guard): one more pass over the elements costs next to nothing.
   Layout.new(given.screen, places) catch _ { panic("each place is allowed, and none overlaps") }
+}
+
+// Another element wanted part of this one's carried place, or has started afresh on it.
+spec fn is_blocked(index: Int, wanted: [Place?], kept: [Place?], given: [Place]) -> Bool {
+  require 0 <= index < given.size, wanted.size == given.size, kept.size == given.size
+
+  wanted[index] is some(place) and any other in 0..given.size {
+    other != index
+      and ((wanted[other] is some(rival) and place.bounds.overlaps(rival.bounds))
+        or (kept[other] is none and place.bounds.overlaps(given[other].bounds)))
+  }
+}
+
+spec fn are_apart(carried: [Place?], given: [Place]) -> Bool {
+  require carried.size == given.size
+
+  every i in 0..given.size {
+    every j in 0..given.size {
+      i == j or not (carried[i] else given[i]).bounds.overlaps((carried[j] else given[j]).bounds)
+    }
+  }
 }
