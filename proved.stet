@@ -267,6 +267,7 @@ pub proof fn a_damaged_save_is_never_used(
     or (at < whole.size and saves[index] == whole.with_item_at(at, byte))
   claim if Guard.restore(background, elements, saves) returns restored { restored.used != index }
 
+  // The length catches the first two kinds of damage, and the checksum the third.
   if saves[index].size < whole.size {
     a_new_length_shows(saves[index], whole)
   } else if saves[index].size > whole.size {

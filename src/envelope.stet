@@ -45,12 +45,5 @@ pub proof fn a_changed_byte_shows(whole: [u8], changed: [u8], at: Size, byte: u8
   claim contents_of(changed) is none
 
   end = whole.size - checksum_size
-  if at < end {
-    crc.crc64_shows_change(0, whole[..end], at, byte)
-    prove changed[..end] == whole[..end].with_item_at(at, byte)
-    prove changed.load_be64(end) == whole.load_be64(end)
-  } else {
-    prove changed[..end] == whole[..end]
-    prove changed.load_be64(end) != whole.load_be64(end) by { cases at - end }
-  }
+  if at < end { crc.crc64_shows_change(0, whole[..end], at, byte) }
 }

@@ -22,12 +22,7 @@ pub fn pair_off(names: [Text], elements: [SavedElement]) -> List<SavedElement?> 
 
   var matches = List<SavedElement?>(), unmatched = copy elements
   for done, name in names {
-    invariant matches.size == done
     invariant every saved in unmatched { elements.has(saved) }
-    invariant every i, found in matches {
-      if found is some(saved) { saved.name == names[i] and elements.has(saved) }
-    }
-
     invariant if is_same_list {
       unmatched == elements[done..] and every i in 0..done { matches[i] == elements[i] }
     }

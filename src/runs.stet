@@ -15,13 +15,10 @@ pub fn pack(totals: [Int]) -> List<u8> {
 
   var packed = List<u8>(), done = 0
   while done < totals.size / channels {
-    invariant packed.size % run_size == 0 and packed.size <= done * run_size
-    invariant 0 <= done <= totals.size / channels
+    // The runs so far hold just the pixels that are done.
     invariant unpacked(packed) == totals[..done * channels]
 
     length = run_length(totals[done * channels..])
-    prove repeated(totals[done * channels..][..channels], length)
-      == totals[done * channels..(done + length) * channels]
     put_run(edit packed, length, totals[done * channels..][..channels])
     done += length
   }
@@ -52,10 +49,6 @@ fn put_run(edit packed: List<u8>, length: Int, pixel: [Int]) {
   packed.put_be64(u64.wrap(pixel[0]))
   packed.put_be64(u64.wrap(pixel[1]))
   packed.put_be64(u64.wrap(pixel[2]))
-  prove packed[..packed.size - run_size] == old packed
-  prove run_total(packed[packed.size - run_size..], 0) == pixel[0]
-  prove run_total(packed[packed.size - run_size..], 1) == pixel[1]
-  prove run_total(packed[packed.size - run_size..], 2) == pixel[2]
 }
 
 // Returns none unless the bytes are whole runs that hold just `count` totals.
@@ -71,7 +64,6 @@ pub fn unpack(packed: [u8], count: Size) -> List<Int>? {
     invariant totals == unpacked(packed[..index * run_size])
 
     proof more_runs_hold_more(packed, index + 1)
-    prove packed[..(index + 1) * run_size][..index * run_size] == packed[..index * run_size]
     run = packed[index * run_size..][..run_size]
     if totals.size + (Int(run[0]) + 1) * channels > count { return none }
     unpack_run(edit totals, run)

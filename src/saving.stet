@@ -39,7 +39,6 @@ pub fn encode(save: Save) -> List<u8> {
   out.put_be16(u16(save.history.height))
   out.put_be64(u64(save.history.frames))
   put_elements(edit out, save.elements)
-  prove out == head_bytes(save)
   out.append(pack(save.history.totals))
   enclose(out)
 }
