@@ -52,7 +52,8 @@ the screen at that moment.
 | `draw(picture, at)` | Shows your own picture during a session. | 0.3 to 7 ms |
 | `screen()`, `places()`, `frames()`, `wear_at(x, y)` | Read the state. | |
 | `ghost(forecast)` | Renders the expected ghost image, today or some frames ahead. | 22 ms |
-| `history()`, `Guard.resume(background, elements, history)` | Carry the totals across a restart, as plain data for you to save. | 15 ms |
+| `save()`, `Guard.restore(background, elements, saves)` | Carry the totals and the elements across a power cut, as bytes. | see below |
+| `history()`, `Guard.resume(background, elements, history)` | Carry just the totals across a restart, as plain data for you to save. | 15 ms |
 
 The times are from bench/, on one server core, with graphics over a quarter of the screen. Counting
 every frame would take 5 ms a frame there. Keeping the elements readable adds about a tenth to that
@@ -62,6 +63,110 @@ of its sprites.
 `Policy` (in burnguard.stet) sets the size of each step and how soon elements dim. `Forecast` (in
 src/ghost.stet) sets how fast the panel ages. Both are optional, and their defaults are rough figures
 for 60 frames a second, and not measurements of a panel.
+
+## Carrying on after a power cut
+
+`guard.save()` gives bytes that hold the screen's size, the count of frames, every exact total, and
+each element's name, position and brightness. They hold no graphics. You can save at any time, even
+in a session, and it changes nothing. Write two files in turn, so that one always survives:
+
+```stet
+import io
+import kiosk/burnguard { Color, Element, Guard, Picture, Point, Rect, Sprite }
+
+fn save_file(slot: Int) -> Path { "wear{slot}.save" }
+
+// Returns the guard, and the slot that's safe to write next.
+fn start_guard(background: Picture, elements: [Element]) -> (Guard, Int) {
+  slots = [0, 1].filter(slot => io.exists(save_file(slot)))
+  if slots.is_empty() {
+    Console.print("first start")
+    return (Guard.new(background, elements), 0)
+  }
+
+  // If there are files but none is usable, this fails with the reasons, and nothing is written.
+  restored = Guard.restore(background, elements, slots.map(slot => io.read(save_file(slot))))
+  for refusal in restored.refusals {
+    Console.print("slot {slots[refusal.index]} is {refusal.reason}")
+  }
+
+  used = slots[restored.used]
+  Console.print("slot {used}: {restored.guard.frames()} frames, carried on {restored.carried_on}")
+
+  // The save that was used may be the only good one, so the next goes in the other slot.
+  (restored.guard, 1 - used)
+}
+
+fn main() {
+  black = Color { red: 0, green: 0, blue: 0 }
+  logo = Element {
+    name: "logo",
+    sprite: Sprite.opaque(Picture.filled(100, 40, Color { red: 255, green: 190, blue: 0 })),
+    at: Point { x: 350, y: 220 },
+    area: Rect { x: 330, y: 200, width: 140, height: 80 },
+  }
+
+  var (guard, slot) = start_guard(Picture.filled(800, 480, black), [logo])
+  for _ in 0..3 {  // Once an hour, say.
+    guard.advance(216_000)
+    _ = guard.rebalance()
+
+    // Only change slots once the file is safely on the disk, as it is when io.save returns.
+    io.save(save_file(slot), guard.save())
+    slot = 1 - slot
+  }
+}
+```
+
+That prints `first start`, and on its next run `slot 0: 648000 frames, carried on [true]`.
+If your package.stet sets limits, add the line `may edit wear*.save` to them.
+
+**Choosing a save.** `restore` first checks the layout as you give it, just as `new` does. It then
+uses the usable save with the most frames, or the earliest of those in the list. It reports each
+unusable one as `damaged`, `unknown_version` or `wrong_size`. Bytes that aren't a save, or that hold
+what no guard could, are damaged. If none is usable, it fails with `NoUsableSave` and those reasons.
+
+**Placing the elements.** The graphics and their limits may have changed since the save. The frames
+and totals are always kept whole, and the guard starts outside a session.
+1. Elements are matched to saved ones by `name`, which is empty unless you give one. Those that
+   share a name, even the empty one, pair off in order. Saved ones left over are ignored.
+2. A matched element takes its saved top left corner and its saved brightness, raised to its minimum
+   if need be. It *carries on* if it's then on the screen, inside its area and readable.
+3. Every other element *starts afresh*: where it's given, fully lit.
+4. Then all the elements that carry on and overlap any other start afresh instead, all at once. This
+   repeats until none overlaps.
+
+| At 1920 x 1080 | Bytes | `save` | `restore` |
+|-|-|-|-|
+| Equally worn, except for 640 x 324 of noise | 5,366,314 | 40 to 65 ms | 40 ms |
+| The same, with that tenth in 16 full-height stripes | 5,778,039 | 40 ms | 40 ms |
+| No two neighbors equally worn, with four elements | 51,840,063 | 95 ms | 60 ms, or 95 ms from two saves |
+
+These are from test/full_hd.stet and bench/, on one server core where `rebalance` takes 40 ms. Only
+neighbors along a row that are equally worn share their bytes, so **a photograph over the whole
+screen can make every later save about 52 MB,** even if it's only shown once. Besides the bytes
+themselves, saving and restoring each need up to about 50 bytes of memory a pixel while they run.
+
+### The byte layout
+
+Numbers are unsigned and big-endian, except that a *varint* is LEB128: seven bits in each byte,
+lowest first, with the top bit set if another byte follows.
+
+| Bytes | Field |
+|-|-|
+| 8 | `BURNSAVE`, in ASCII |
+| 8 | The length of the whole save |
+| 2 | The version, which is 1 |
+| 2, 2 | The screen's width and height |
+| 8 | The count of frames |
+| varint | The count of elements |
+| varint, n, 2, 2, 1 | For each element: its name's length n, its name in UTF-8, x, y and its brightness in percent |
+| 1, 8, 8, 8 | For each run of equally worn pixels: its length less one, and their red, green and blue totals |
+| 8 | The CRC-64/XZ of all the bytes before it |
+
+The runs cover the screen exactly, left to right and then top to bottom, and go on from one row to
+the next. Each is as long as it can be, up to 256 pixels. Later versions will keep the first three
+fields and the last. The checksum catches accidents, and not forgery.
 
 ## Every element stays readable
 
@@ -92,8 +197,8 @@ go,** or none, since one pixel of ink that matches it rules a place out.
   area. So bright lettering whose area is a whole dark button on a bright page doesn't dim. It does
   if its area is a pixel smaller on each side.
 - A forecast extends each subpixel's mean rate since the display was new, even after the graphics
-  change. So just after `resume` with a new logo, it deepens the old logo's ghost, and shows none
-  for the new one.
+  change. So just after `resume` or `restore` with a new logo, it deepens the old logo's ghost, and
+  shows none for the new one.
 
 ## The demo
 
@@ -106,7 +211,7 @@ welcome screen and both ghost images as PPM files.
 ## What's proved
 
 These hold for any screen and any elements, after any calls. The claims are in
-burnguard.stet and src/layout.stet, and proved.stet restates the main ones a pixel at a time.
+burnguard.stet and src/, and proved.stet restates the main ones a pixel at a time.
 
 **Wear**
 - `wear_at` and `history` give exactly what counting every frame of `screen()` would, and no total
@@ -134,6 +239,18 @@ burnguard.stet and src/layout.stet, and proved.stet restates the main ones a pix
   changes the screen. It accepts any picture that fits, and changes just the pixels under it to that
   picture's.
 
+**Saves**
+- A Guard's own save is always usable. Restoring it with the same background and elements gives the
+  same frames, totals, places and welcome screen, and every element carries on.
+- A save that's cut short, has bytes added at its end, or has any one byte changed is never used.
+- Whatever the bytes, `restore` ends without a panic, and any Guard that it gives is outside a
+  session and keeps every rule here.
+- `restore` fails only if `new` would refuse the layout, or no save is usable. It uses the earliest
+  usable save with the most frames, and keeps that one's frames and totals exactly.
+- An element that's reported to carry on has the corner of a saved one of its name, and that one's
+  brightness raised to its minimum. Any other is where it's given, fully lit.
+- A save's totals take at most 25 bytes a pixel.
+
 **Panics**
 - No call panics, unless memory runs out or an argument fails one of the checks below.
 
@@ -147,6 +264,14 @@ number of frames, or begin a session when a customer arrives. They say nothing o
 - That dimming never adds to an element's contrast with the background that it covers.
 - The ghost image, against its formula in double precision.
 - That many small moves add up to more even wear and a fainter ghost, in a few examples.
+- That a restored Guard answers later calls just as the saved one would. Random runs and a year of
+  nightly restarts compare the two.
+- Which elements carry on when the graphics have changed, and how those that share a name then pair
+  off.
+- That a save of an unknown version is unusable, and the reasons that `restore` gives.
+- The byte layout, that the same contents give the same bytes, and the sizes and times above.
+- That a save that's half written over another is refused. That rests on a 64-bit checksum.
+- Both examples above, which test/readme.sh runs.
 - The defaults of `Element`, `Policy` and `Forecast`, which case of an error is given, and making a
   `Picture`.
 
