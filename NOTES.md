@@ -1,7 +1,10 @@
 # Notes
 
 ## Open questions
-None.
+- What should happen if a new sprite wouldn't be readable where its element has moved to, or as dim
+  as it has become? The ticket keeps the position and the brightness, and rule 8 forbids showing it
+  so. For now the change fails as `unreadable`, even in a session, and the old sprite stays. That can
+  leave a clock or a count out of date. The other choice is to start that element afresh.
 
 ## Rules that must always hold
 1. The wear totals are exactly what counting every frame would give.
@@ -14,12 +17,15 @@ None.
    the rounded wear that scores use.
 8. Every element is readable on the welcome screen, after any calls. README.md defines the word.
 9. No free, readable place in reach scores better than the one that an element takes.
-10. Restored from its own save with the same background and elements, a guard answers all later
-    calls exactly as the saved one would have, once any session had ended.
+10. Restored from its own save with the same background and elements, each with its latest sprite, a
+    guard answers all later calls exactly as the saved one would have, once any session had ended.
 11. A save that's cut short, has bytes added at its end, or has any one byte changed is never used.
 12. Whatever the bytes, restoring never crashes, and any guard that it gives keeps all these rules.
 13. Restoring keeps a save's frames and totals whole, or fails. It never starts from no wear instead.
 14. The same contents always give the same save, whose totals take at most 25 bytes a pixel.
+15. A change of sprite never alters the count of frames or any total. Later frames count what's then
+    on the screen.
+16. A change of sprite that fails leaves the guard exactly as it was.
 
 ## Other rules that a user would notice
 - An element takes up its whole rectangle, clear pixels included. Rectangles may touch.
@@ -36,6 +42,8 @@ None.
   the background that the element covers. So dark lettering on a light background stays as it is.
 - Only where a step ends has to be readable. So an element may jump a thin stripe of its own color,
   and a long step may take it from lighter than its background to darker.
+- A refused change of sprite gets one reason, the first that applies: no such element (as for a
+  negative position), another size, and then unreadable.
 - To blank the screen at night, begin a session and draw black. `draw` fails outside a session.
 - A history holds only the wear. After `resume`, elements start where they're given, fully lit.
 - A refused save gets one reason, the first that applies: damaged by its length or checksum, of an
