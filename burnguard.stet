@@ -16,7 +16,7 @@ import ./src/ghost { render_ghost }
 import ./src/ink { Ink }
 import ./src/layout { Layout }
 import ./src/ledger { Ledger, changes_add_up, max_frames, wear_from }
-import ./src/picture
+import ./src/picture { already_shows }
 import ./src/placing { carried_place, pair_off, resolve_overlaps }
 import ./src/plain_score { Trial }
 import ./src/plain_visibility { Design }
@@ -113,11 +113,14 @@ pub type Guard {
   // No call settles a tile that it leaves looking the same, as erasing and then repainting would.
   claim every method { @ledger.has_settled_only_changes(old @ledger) }
 
-  // The graphics never change, and nor do any element's limits.
-  claim every method { @background == old @background and @sprites == old @sprites }
+  // The background never changes, and nor do any element's name and limits.
+  claim every method { @background == old @background }
   claim every method { has_same_limits(@places(), (old self).places()) }
-  claim every method { identical(@inks, old @inks) }
   claim every method { @names == old @names }
+
+  // Only `set_sprite` changes a sprite, or what it takes for an element to be readable.
+  claim every method except [set_sprite] { @sprites == old @sprites }
+  claim every method except [set_sprite] { identical(@inks, old @inks) }
 
   // Nothing moves or dims while a customer is using the screen.
   claim every method {
@@ -475,6 +478,39 @@ fn dim_and_move(
   // The move comes second, since which position is best depends on the brightness.
   corner = best_corner(placed, index, graphic, ink, background, counted, policy.max_shift)
   placed.move(index, corner)
+}
+
+pub type SpriteError = no_such_element | wrong_size | unreadable
+
+pub SpriteError is Shown {
+  fn text(self) -> Text {
+    match self {
+      :no_such_element => "there's no element at that position in the list"
+      :wrong_size => "the new sprite isn't the same width and height as the old one"
+      :unreadable => "the new sprite wouldn't be readable at the element's position and brightness"
+    }
+  }
+}
+
+// Gives the element at that position in the list a new sprite of the same size. It stays where it
+// is, and as bright. Returns its rectangle, or none if no pixel of the screen changed. During a
+// session none does, and the sprite appears when the session ends.
+pub fn Guard.set_sprite(edit self, index: Int, take graphic: Sprite) -> Rect? fails SpriteError {
+  Place { bounds, brightness, .. } = @layout.places.get(index) else fail :no_such_element
+  corner = bounds.corner()
+  if graphic.bounds_at(corner) != bounds { fail :wrong_size }
+
+  // The element may have moved or dimmed in a way that only suited the old sprite.
+  ink = @inks[index].with_sprite(graphic, @background)
+  if not ink.is_readable(graphic, @background, corner, brightness) { fail :unreadable }
+
+  @sprites[index] = graphic
+  @inks[index] = ink
+  if @is_in_session { return none }
+
+  before = @ledger.screen.cropped(bounds)
+  redraw(edit @ledger, bounds, @background, @sprites, @layout)
+  if already_shows(@ledger.screen, bounds, before, corner) { none } else { bounds }
 }
 
 // Hands the screen to the caller, for a customer or to blank it. The elements hold still until

@@ -13,9 +13,14 @@ import ./sprite { Sprite, blended, dimmed }
 pub type Ink {
   // Row by row, the visibility that each pixel has to keep. It's 0 for those that aren't ink.
   needs: List<List<u8>>,
+  // As the element was given. A new sprite's ink is worked out from these too.
+  start: Point,
+  least_visibility: u8,
   // What it was worked out from.
   pub readonly design: ProofOnly<Design>,
 }
+  claim @start == @design.start and @least_visibility == @design.least_visibility
+  claim @design.background.bounds().contains(@design.sprite.bounds_at(@start))
   claim @needs.size == @design.sprite.colors.height
   claim every row in @needs { row.size == @design.sprite.colors.width }
   claim every y, row in @needs {
@@ -53,7 +58,15 @@ pub fn Ink.new(sprite: Sprite, background: Picture, start: Point, least_visibili
     row.map(given => if 2 * Int(given) >= greatest { min(given, least_visibility) } else { 0 })
   })
 
-  Ink { needs, design: proof_only(design) }
+  Ink { needs, start, least_visibility, design: proof_only(design) }
+}
+
+// The ink that the element would have had, if it had been given with this sprite.
+pub fn Ink.with_sprite(self, sprite: Sprite, background: Picture) -> Ink {
+  proved require background == @design.background
+  proved require sprite.colors.bounds() == @design.sprite.colors.bounds()
+
+  Ink.new(sprite, background, @start, @least_visibility)
 }
 
 fn greatest_of(rows: [List<u8>]) -> u8 {

@@ -1,0 +1,195 @@
+// Checks that an element takes a new sprite where it stands, or else that nothing changes.
+
+import burnguard { Color, Element, Guard, Picture, Policy, Sprite, SpriteError, Wear }
+import ../src/samples { gray, point, rect }
+
+const red = Color { red: 255, green: 0, blue: 0 }
+const green = Color { red: 0, green: 255, blue: 0 }
+const blue = Color { red: 0, green: 0, blue: 255 }
+const white = Color { red: 255, green: 255, blue: 255 }
+
+const sudden = Policy { max_dim_step: 100, full_dim_lead: 1 }
+
+fn solid(color: Color, width: Int = 1, height: Int = 1) -> Sprite {
+  Sprite.opaque(Picture.filled(width, height, color))
+}
+
+fn row(colors: [Color]) -> Picture {
+  Picture.from_rgb(colors.size, 1, colors.flat_map(color => [color.red, color.green, color.blue]))
+}
+
+fn black(width: Int, height: Int) -> Picture { Picture.filled(width, height, gray(0)) }
+
+fn dot(color: Color) -> Element {
+  Element { sprite: solid(color), at: point(0, 0), area: rect(0, 0, 3, 1) }
+}
+
+// A white dot that was given at x = 0, and is now at x = 1.
+fn moved_dot(background: Picture) -> Guard {
+  var guard = Guard.new(background, [dot(white)])
+  guard.advance(1000)
+  _ = guard.rebalance()
+  expect guard.places()[0].bounds.x == 1
+  guard
+}
+
+// A white dot that can't move, and is now at 60%.
+fn dimmed_dot(least_visibility: u8 = 48) -> Guard {
+  pinned = Element { sprite: solid(white), at: point(2, 2), area: rect(2, 2, 1, 1) }
+  var guard = Guard.new(black(5, 5), [Element { ..pinned, min_brightness: 60, least_visibility }])
+  guard.advance(1000)
+  _ = guard.rebalance(sudden)
+  expect guard.places()[0].brightness == 60
+  guard
+}
+
+test "a dot changes where it stands, and only later frames count its new color" {
+  var guard = moved_dot(black(6, 1))
+  expect guard.set_sprite(0, solid(green)) == rect(1, 0, 1, 1)
+  expect guard.places()[0].bounds.x == 1 and guard.screen().color_at(1, 0) == green
+
+  guard.advance(10)
+  expect guard.wear_at(1, 0) == Wear { red: 0, green: 650_250, blue: 0 }
+  expect guard.wear_at(0, 0) == Wear { red: 65_025_000, green: 65_025_000, blue: 65_025_000 }
+}
+
+test "a dimmed dot keeps its brightness" {
+  var guard = dimmed_dot()
+  expect guard.set_sprite(0, solid(Color { red: 255, green: 190, blue: 0 })) == rect(2, 2, 1, 1)
+  expect guard.places()[0].brightness == 60
+  expect guard.screen().color_at(2, 2) == Color { red: 153, green: 114, blue: 0 }
+}
+
+test "nothing is left of the old sprite, and a change that doesn't show reports nothing" {
+  sprite = Sprite.from_rgba(2, 1, [255, 255, 255, 255, 0, 0, 0, 0])
+  element = Element { sprite, at: point(1, 0), area: rect(0, 0, 4, 1) }
+  var guard = Guard.new(Picture.filled(4, 1, gray(20)), [element])
+  flipped = Sprite.from_rgba(2, 1, [0, 0, 0, 0, 255, 255, 255, 255])
+  shown = row([gray(20), gray(20), white, gray(20)])
+  expect guard.set_sprite(0, flipped) == rect(1, 0, 2, 1)
+  expect guard.screen() == shown
+
+  expect guard.set_sprite(0, flipped) is none
+  expect guard.set_sprite(0, Sprite.from_rgba(2, 1, [9, 99, 199, 0, 255, 255, 255, 255])) is none
+  expect guard.screen() == shown
+}
+
+test "a change that dimming hides reports nothing, and shows once the dot brightens" {
+  var guard = dimmed_dot()
+  expect guard.set_sprite(0, solid(gray(254))) is none
+
+  guard.begin_session()
+  guard.draw(Picture.filled(5, 5, white), point(0, 0))
+  guard.draw(black(1, 1), point(2, 2))
+  guard.advance(1000)
+  guard.end_session()
+  _ = guard.rebalance(sudden)
+  expect guard.screen().color_at(2, 2) == gray(254)
+}
+
+test "in a session the screen stays as it is, and the latest sprite appears at the end" {
+  var guard = Guard.new(black(3, 1), [dot(white)])
+  guard.begin_session()
+  guard.draw(row([blue, blue, blue]), point(0, 0))
+  for color in [red, green] {
+    expect guard.set_sprite(0, solid(color)) is none
+    expect guard.screen() == row([blue, blue, blue])
+  }
+
+  guard.advance(10)
+  for x in 0..3 {
+    expect guard.wear_at(x, 0) == Wear { red: 0, green: 0, blue: 650_250 }
+  }
+
+  guard.end_session()
+  expect guard.screen() == row([green, gray(0), gray(0)])
+}
+
+test "the old sprite stays, and is counted, in a session that draws nothing over it" {
+  var guard = Guard.new(black(3, 1), [dot(red)])
+  guard.begin_session()
+  expect guard.set_sprite(0, solid(green)) is none
+  guard.advance(10)
+  guard.end_session()
+  guard.advance(1)
+  expect guard.wear_at(0, 0) == Wear { red: 650_250, green: 65_025, blue: 0 }
+}
+
+test "a rebalance scores the new sprite" {
+  (is_changed, column) = each((false, 1), (true, 0))
+  var guard = Guard.new(black(3, 1), [dot(red)])
+  guard.advance(1000)
+  if is_changed { _ = guard.set_sprite(0, solid(green)) }
+  _ = guard.rebalance()
+  expect guard.places()[0].bounds.x == column
+}
+
+test "a change leaves the save as it was, and the new sprite carries on from it" {
+  var guard = moved_dot(black(6, 1))
+  before = guard.save()
+  _ = guard.set_sprite(0, solid(green))
+  expect guard.save() == before
+
+  restored = Guard.restore(black(6, 1), [dot(green)], [before])
+  expect restored.guard.screen() == guard.screen() and restored.carried_on == [true]
+}
+
+// Tries the change both outside a session and in one.
+fn expect_refused(before: Guard, index: Int, sprite: Sprite, reason: SpriteError) {
+  var guard = copy before
+  has_customer = each(false, true)
+  if has_customer { guard.begin_session() }
+  expect guard.set_sprite(index, sprite) fails SpriteError(given) and given == reason
+  expect guard.screen() == before.screen() and guard.places() == before.places()
+  expect guard.save() == before.save() and guard.is_in_session == has_customer
+
+  guard.end_session()
+  expect guard.screen() == before.screen()
+}
+
+test "a sprite of another size is refused" {
+  (width, height) = each((2, 1), (1, 2), (0, 1), (1, 0))
+  expect_refused(moved_dot(black(6, 1)), 0, solid(green, width, height), :wrong_size)
+}
+
+test "a change to an element that doesn't exist is refused, whatever its size" {
+  index = each(1, -1, Int.max_value(), Int.min_value())
+  expect_refused(moved_dot(black(6, 1)), index, solid(green, each(1, 2)), :no_such_element)
+}
+
+test "an empty element at the screen's edge takes only a sprite of its own shape" {
+  empty = Element { sprite: solid(white, 0, 1), at: point(3, 0), area: rect(0, 0, 3, 1) }
+  var guard = Guard.new(black(3, 1), [empty])
+  expect guard.set_sprite(0, solid(green, 0, 1)) is none
+  expect_refused(guard, 0, solid(green, 1, 0), :wrong_size)
+}
+
+test "a sprite that would vanish where the dot has moved to is refused" {
+  expect_refused(moved_dot(row([gray(0), green])), 0, solid(green), :unreadable)
+}
+
+test "a sprite that would be too faint at the dot's brightness is refused" {
+  // At 60%, these show as 47 and 48.
+  var guard = dimmed_dot()
+  expect_refused(guard, 0, solid(gray(78)), :unreadable)
+  expect guard.set_sprite(0, solid(gray(79))) == rect(2, 2, 1, 1)
+}
+
+test "with a least visibility of 0, no sprite is too faint" {
+  var guard = dimmed_dot(least_visibility: 0)
+  expect guard.set_sprite(0, solid(gray(5))) == rect(2, 2, 1, 1)
+}
+
+test "a new sprite need only be as visible as it would be where the element was given" {
+  var guard = moved_dot(row([gray(0), gray(20)]))
+  expect_refused(guard, 0, solid(gray(11)), :unreadable)
+  expect guard.set_sprite(0, solid(gray(10))) == rect(1, 0, 1, 1)
+}
+
+test "a wholly clear sprite hides a dimmed dot, and its own brings it back" {
+  var guard = dimmed_dot()
+  expect guard.set_sprite(0, Sprite.from_rgba(1, 1, [0, 0, 0, 0])) == rect(2, 2, 1, 1)
+  expect guard.screen() == black(5, 5)
+  expect guard.set_sprite(0, solid(white)) == rect(2, 2, 1, 1)
+  expect guard.screen() == dimmed_dot().screen()
+}
