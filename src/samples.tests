@@ -38,6 +38,12 @@ pub fn random_sprite(edit rng: Rng, width: Pixels, height: Pixels) -> Sprite {
   Sprite.from_rgba(width, height, bytes)
 }
 
+// One of the same size. It's sometimes the very same, so that a change may not show.
+pub fn another_sprite(edit rng: Rng, sprite: Sprite) -> Sprite {
+  if rng.below(4) == 0 { return sprite }
+  random_sprite(edit rng, sprite.colors.width, sprite.colors.height)
+}
+
 // It's often low, or else an element would seldom move or dim on a noisy background.
 pub fn random_least_visibility(edit rng: Rng) -> u8 {
   u8([0, 0, rng.below(16), 48, rng.below(256), 255][rng.below(6)])

@@ -5,20 +5,30 @@ import burnguard { Element, Guard, NoUsableSave, Picture, Place, Policy, Rect }
 import random { Rng }
 import ../src/envelope { contents_of, enclose }
 import ../src/samples {
-  count_each_frame, noise, plain_level, random_least_visibility, random_part, random_sprite, rect,
+  another_sprite, count_each_frame, noise, plain_level, random_least_visibility, random_part,
+  random_sprite, rect,
 }
 
 // Neither is a whole number of tiles.
 const width = 70
 const height = 12
 
-type Step = wait | rebalance | wait_and_rebalance | touch | show_page | leave | restart | restore
+type Step =
+  | wait
+  | rebalance
+  | wait_and_rebalance
+  | touch
+  | show_page
+  | leave
+  | restart
+  | restore
+  | change_sprite
 
 test "a kiosk keeps every rule, whatever happens to it" (seed: u32, steps: List<Step>) {
   set_time_limit(120s)
   var rng = random.new(seed)
   background = noise(edit rng, width, height)
-  elements = crowded_elements(edit rng)
+  var elements = crowded_elements(edit rng)
   var guard = Guard.new(background, elements), has_customer = false
   var shown = welcome_screen(background, elements, guard.places())
   var counted = List.filled(shown.size, 0)
@@ -55,6 +65,13 @@ test "a kiosk keeps every rule, whatever happens to it" (seed: u32, steps: List<
         guard = Guard.restore(background, elements, [guard.save()]).guard
         expect guard.places() == before
         has_customer = false
+      }
+      :change_sprite => {
+        index = rng.below(elements.size)
+        part = change_sprite(edit guard, edit elements, index, edit rng)
+        shows = not has_customer and welcome_screen(background, elements, before) != shown
+        expect part == if shows { before[index].bounds } else { none }
+        expect guard.places() == before
       }
     }
 
@@ -104,6 +121,15 @@ fn rebalance(edit guard: Guard, edit rng: Rng) {
     expect (place.bounds.y - before[index].bounds.y).abs() <= policy.max_shift
     expect (place.brightness - before[index].brightness).abs() <= policy.max_dim_step
   }
+}
+
+// Offers an element a new sprite, and notes it in `elements` unless it's refused as unreadable.
+// tests/rebalance.tests checks when that happens.
+fn change_sprite(edit guard: Guard, edit elements: [Element], index: Int, edit rng: Rng) -> Rect? {
+  sprite = another_sprite(edit rng, elements[index].sprite)
+  part = guard.set_sprite(index, sprite) catch :unreadable { return none }
+  elements[index].sprite = sprite
+  part
 }
 
 // Checks each element against the limits that it was given, pixel by pixel, as it's drawn.
@@ -161,12 +187,14 @@ test "a guard that's often restored answers every call as one that never was" (s
   set_time_limit(120s)
   var rng = random.new(seed)
   background = noise(edit rng, width, height)
-  elements =
+  var elements =
     crowded_elements(edit rng).map(element => Element { ..element, name: "{rng.below(3)}" })
   var steady = Guard.new(background, elements), restarted = Guard.new(background, elements)
-  for _ in 0..4 {
+  for index in 0..4 {
     var same_rng = copy rng
     expect random_calls(edit restarted, edit same_rng) == random_calls(edit steady, edit rng)
+    expect change_sprite(edit restarted, edit elements, index, edit same_rng)
+      == change_sprite(edit steady, edit elements, index, edit rng)
     expect restarted.screen() == steady.screen() and restarted.places() == steady.places()
     expect restarted.history() == steady.history() and restarted.ghost() == steady.ghost()
     expect restarted.save() == steady.save()

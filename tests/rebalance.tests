@@ -1,11 +1,12 @@
-// Compares each choice that `rebalance` makes with a plain search, which uses none of the package's
-// helpers. The screens are tiny, so that edges, neighbors, ties and empty sprites come up often.
+// Compares each choice that `rebalance` and `set_sprite` make with a plain search, which uses none
+// of the package's helpers. The screens are tiny, so that edges, neighbors, ties and empty sprites
+// come up often.
 
 import burnguard { Element, Guard, History, Picture, Place, Policy, Rect, Sprite }
 import random { Rng }
 import ../src/samples {
-  gray, is_plainly_readable, noise, plain_level, plain_visibilities, random_least_visibility,
-  random_part, random_sprite, rect,
+  another_sprite, gray, is_plainly_readable, noise, plain_level, plain_visibilities,
+  random_least_visibility, random_part, random_sprite, rect,
 }
 
 test "each element dims and moves just as a plain search says" (seed: u32, is_flat: Bool) {
@@ -19,22 +20,61 @@ test "each element dims and moves just as a plain search says" (seed: u32, is_fl
   totals = List.filled_by(width * height * 3, _ => if is_flat { 0 } else { rng.below(500_000) })
   var guard = Guard.resume(background, elements, History { width, height, frames: 10, totals })
   for _ in 0..6 {
-    guard.advance(rng.below(100))
-    policy = Policy {
-      max_shift: rng.below(4),
-      max_dim_step: rng.below(101),
-      full_dim_lead: rng.below(50),
+    wait_and_rebalance(edit guard, background, elements, edit rng)
+  }
+}
+
+// Checks the call against the plain search.
+fn wait_and_rebalance(edit guard: Guard, background: Picture, elements: [Element], edit rng: Rng) {
+  guard.advance(rng.below(100))
+  policy = Policy {
+    max_shift: rng.below(4),
+    max_dim_step: rng.below(101),
+    full_dim_lead: rng.below(50),
+  }
+
+  panel = Panel { background, totals: guard.history().totals }
+  var places = copy guard.places()
+  for index, element in elements {
+    places[index].brightness = panel.next_brightness(element, places[index], policy)
+    places[index].bounds = panel.best_bounds(element, places, index, policy.max_shift)
+  }
+
+  _ = guard.rebalance(policy)
+  expect guard.places() == places
+}
+
+test "a new sprite is taken if it's readable, and then treated as given" (
+  seed: u32,
+  is_flat: Bool,
+) {
+  set_time_limit(120s)
+  var rng = random.new(seed)
+  (width, height) = (rng.below(9), rng.below(7))
+  background = if is_flat { flat(edit rng, width, height) } else { noise(edit rng, width, height) }
+  var elements = scattered_elements(edit rng, background.bounds(), is_flat)
+  var guard = Guard.new(background, elements)
+  for _ in 0..6 {
+    if rng.below(2) == 0 { guard.begin_session() }
+    (history, places) = (guard.history(), copy guard.places())
+    panel = Panel { background, totals: history.totals }
+    for index, place in places {
+      changed = Element {
+        ..elements[index],
+        sprite: another_sprite(edit rng, elements[index].sprite),
+      }
+
+      if panel.is_readable(changed, place.bounds, place.brightness) {
+        _ = guard.set_sprite(index, changed.sprite)
+        elements[index] = changed
+      } else {
+        expect guard.set_sprite(index, changed.sprite) fails :unreadable
+      }
     }
 
-    panel = Panel { background, totals: guard.history().totals }
-    var places = copy guard.places()
-    for index, element in elements {
-      places[index].brightness = panel.next_brightness(element, places[index], policy)
-      places[index].bounds = panel.best_bounds(element, places, index, policy.max_shift)
-    }
-
-    _ = guard.rebalance(policy)
-    expect guard.places() == places
+    expect guard.history() == history and guard.places() == places
+    guard.end_session()
+    wait_and_rebalance(edit guard, background, elements, edit rng)
   }
 }
 
