@@ -46,6 +46,14 @@ fn time_screen(width: Int, height: Int) {
     checksum += readable.rebalance().size
   })
 
+  faces = List.filled_by(2, _ => Sprite.from_rgba(200, 80, rng.bytes(200 * 80 * 4)))
+  clock = Element { sprite: faces[1], at: Point { x: 860, y: 500 }, area: navy.bounds() }
+  var ticking = Guard.new(navy, [clock])
+  time("set_sprite, 200 x 80", 1000, index => {
+    ticking.advance(3600)
+    if ticking.set_sprite(0, faces[index % 2]) is some(part) { checksum += part.width }
+  })
+
   guard.begin_session()
   for (name, page_count) in [
     ("draw a screen that's the same", 1),
