@@ -496,6 +496,21 @@ pub SpriteError is Shown {
 // is, and as bright. Returns its rectangle, or none if no pixel of the screen changed. During a
 // session none does, and the sprite appears when the session ends.
 pub fn Guard.set_sprite(edit self, index: Int, take graphic: Sprite) -> Rect? fails SpriteError {
+  claim succeeds == (old self).can_take(index, graphic)
+  claim if fails { identical(self, old self) }
+  claim if succeeds { @sprites == (old @sprites).with_item_at(index, graphic) }
+  claim every i, ink in @inks {
+    ink.design == Design { ..(old @inks)[i].design, sprite: @sprites[i] }
+  }
+
+  claim if succeeds {
+    (result is none) == is_same_outside([], @screen(), (old self).screen())
+  }
+
+  claim if succeeds and result is some(part) {
+    part == @places()[index].bounds and is_same_outside([part], @screen(), (old self).screen())
+  }
+
   Place { bounds, brightness, .. } = @layout.places.get(index) else fail :no_such_element
   corner = bounds.corner()
   if graphic.bounds_at(corner) != bounds { fail :wrong_size }
@@ -595,6 +610,15 @@ pub spec fn Guard.is_made_of(self, background: Picture, elements: [Element]) -> 
         and ink.design.start == element.at
         and ink.design.least_visibility == element.least_visibility
     }
+}
+
+// There's such an element, of the sprite's size, and it would be readable just as it stands.
+spec fn Guard.can_take(self, index: Int, graphic: Sprite) -> Bool {
+  place = @places().get(index) else return false
+  ink = @inks.get(index) else return false
+  corner = place.bounds.corner()
+  graphic.bounds_at(corner) == place.bounds
+    and Design { ..ink.design, sprite: graphic }.is_readable(corner, place.brightness)
 }
 
 spec fn Element.design(self, background: Picture) -> Design {

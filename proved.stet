@@ -3,7 +3,7 @@
 
 import ./burnguard {
   Color, Element, Frames, Guard, History, HistoryError, NoUsableSave, Picture, Pixels, Point,
-  Policy, Subpixel, Wear,
+  Policy, Sprite, Subpixel, Wear,
 }
 import ./src/envelope { a_changed_byte_shows, a_new_length_shows }
 import ./src/plain_visibility { Design, visibility }
@@ -138,9 +138,45 @@ spec fn gap(screen: Picture, background: Picture, spot: Subpixel) -> Int {
   (Int(screen.level(spot)) - background.level(spot)).abs()
 }
 
+// After a change, the Guard is made of the same elements but for that sprite. So the other laws
+// here hold of the latest sprites, including those on readability and restoring.
+pub fn a_new_sprite_is_as_though_given(
+  edit guard: Guard,
+  background: Picture,
+  edit elements: [Element],
+  index: Size,
+  sprite: Sprite,
+) {
+  proved require guard.is_made_of(background, elements) and index < elements.size
+  claim guard.is_made_of(background, elements)
+
+  _ = guard.set_sprite(index, sprite)
+  elements[index].sprite = sprite
+}
+
+// A clock can't be left out of date if it may fade away, or if it's still where it was given and
+// fully lit.
+pub fn a_safe_change_is_never_refused(
+  edit guard: Guard,
+  background: Picture,
+  elements: [Element],
+  index: Size,
+  sprite: Sprite,
+) {
+  proved require guard.is_made_of(background, elements) and index < elements.size
+  proved require sprite.colors.bounds() == elements[index].sprite.colors.bounds()
+  proved require elements[index].least_visibility == 0
+    or (guard.places()[index].bounds.corner() == elements[index].at
+      and guard.places()[index].brightness == 100)
+  claim succeeds
+
+  _ = guard.set_sprite(index, sprite)
+}
+
 pub type Call =
   | advance(Frames)
   | rebalance(Policy)
+  | set_sprite(Int, Sprite)
   | begin_session
   | draw(Picture, Point)
   | end_session
@@ -164,6 +200,7 @@ pub fn agrees_with_counting_every_frame(take guard: Guard, calls: [Call], x: Int
         counted.blue = count_each_frame(counted.blue, color.blue, frames)
       }
       :rebalance(policy) => _ = guard.rebalance(policy)
+      :set_sprite(index, sprite) => _ = guard.set_sprite(index, sprite) catch _ { continue }
       :begin_session => guard.begin_session()
       :draw(content, at) => guard.draw(content, at) catch _ {}
       :end_session => guard.end_session()
