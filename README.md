@@ -48,6 +48,7 @@ the screen at that moment.
 | `Guard.new(background, elements)` | Draws the welcome screen. Fails if an element starts off the screen, outside its area or on another. | |
 | `advance(frames)` | Counts frames, and touches no pixels. | a few ns |
 | `rebalance(policy)` | Moves and dims the elements a little, and returns the parts that it redrew. | 22 ms |
+| `set_sprite(index, sprite)` | Gives one element a new sprite, and returns the part to redraw, if any. | 0.1 ms for 200 x 80 |
 | `begin_session()`, `end_session()` | Hold the elements still, and then bring the welcome screen back. | |
 | `draw(picture, at)` | Shows your own picture during a session. | 0.3 to 7 ms |
 | `screen()`, `places()`, `frames()`, `wear_at(x, y)` | Read the state. | |
@@ -67,8 +68,9 @@ for 60 frames a second, and not measurements of a panel.
 ## Carrying on after a power cut
 
 `guard.save()` gives bytes that hold the screen's size, the count of frames, every exact total, and
-each element's name, position and brightness. They hold no graphics. You can save at any time, even
-in a session, and it changes nothing. Write two files in turn, so that one always survives:
+each element's name, position and brightness. They hold no graphics, so give `restore` the latest
+sprites yourself. You can save at any time, even in a session, and it changes nothing. Write two
+files in turn, so that one always survives:
 
 ```stet
 import io
@@ -189,6 +191,62 @@ element readable where it stands. The element then takes the best of the places 
 reach and readable at its new brightness. **A busy background may leave an element few places to
 go,** or none, since one pixel of ink that matches it rules a place out.
 
+## Changing an element's picture
+
+`guard.set_sprite(index, sprite)` updates a clock or a count while the guard runs. The index is the
+element's position in the list that you gave, from 0. For a 200 x 80 element at 1920 x 1080, the call
+takes about 0.1 ms.
+
+```stet
+import kiosk/burnguard { Color, Element, Guard, Picture, Point, Rect, Sprite }
+
+fn badge(red: u8, green: u8) -> Sprite {
+  Sprite.opaque(Picture.filled(200, 80, Color { red, green, blue: 0 }))
+}
+
+fn main() {
+  free_lockers = Element {
+    sprite: badge(0, 255),
+    at: Point { x: 300, y: 200 },
+    area: Rect { x: 280, y: 180, width: 240, height: 120 },
+  }
+
+  black = Color { red: 0, green: 0, blue: 0 }
+  var guard = Guard.new(Picture.filled(800, 480, black), [free_lockers])
+
+  // The last locker is taken. Count the old sprite's frames first.
+  guard.advance(3600)
+  changed = guard.set_sprite(0, badge(255, 0)) catch reason {
+    Log.line("the badge is out of date: {reason}")
+    none
+  }
+
+  if changed is some(part) { Console.print("redraw {part.width} x {part.height}") }
+}
+```
+
+That prints `redraw 200 x 80`.
+
+- The element keeps its position, brightness, name and limits. From then on, it's treated as though
+  it had been given with the new sprite. The other elements, the frames and the totals don't change.
+- Outside a session, the new sprite shows at once. In a session the screen stays as it is, and the
+  latest sprite appears at `end_session`. So send the whole screen then, even if you drew nothing.
+- The call returns the element's rectangle, or none if no pixel of the screen changed.
+
+It fails with a `SpriteError`, and changes nothing, in these cases:
+
+| Case | Why |
+|-|-|
+| `no_such_element` | The index isn't in the list. |
+| `wrong_size` | The sprite's width or height isn't the old one's. |
+| `unreadable` | With this sprite, the element wouldn't be readable where it has moved to, or as dim as it has become. That's tested in a session too. |
+
+**So a sprite that's accepted today may be refused tomorrow.** On black, an element that has dimmed
+to 60% refuses a gray of 70, which would show as 42. If a change must never be refused for that, give
+the element a `least_visibility` of 0, and keep it legible by your choice of its area and minimum.
+Otherwise try again after a later `rebalance`, or save and restore with the new sprite, which starts
+that element afresh and ends any session.
+
 ## Limits
 
 - Places are compared on rounded wear. So after a year, an element may move to one that's more worn,
@@ -197,8 +255,8 @@ go,** or none, since one pixel of ink that matches it rules a place out.
   area. So bright lettering whose area is a whole dark button on a bright page doesn't dim. It does
   if its area is a pixel smaller on each side.
 - A forecast extends each subpixel's mean rate since the display was new, even after the graphics
-  change. So just after `resume` or `restore` with a new logo, it deepens the old logo's ghost, and
-  shows none for the new one.
+  change. So just after `set_sprite`, `resume` or `restore` with a new logo, it deepens the old
+  logo's ghost, and shows none for the new one.
 
 ## The demo
 
@@ -211,7 +269,8 @@ welcome screen and both ghost images as PPM files.
 ## What's proved
 
 These hold for any screen and any elements, after any calls. The claims are in
-burnguard.stet and src/, and proved.stet restates the main ones a pixel at a time.
+burnguard.stet and src/, and proved.stet restates the main ones a pixel at a time. An element's
+sprite here is the latest one that was accepted.
 
 **Wear**
 - `wear_at` and `history` give exactly what counting every frame of `screen()` would, and no total
@@ -238,6 +297,14 @@ burnguard.stet and src/, and proved.stet restates the main ones a pixel at a tim
 - Only `begin_session` begins a session, and only `end_session` ends one. In between, only `draw`
   changes the screen. It accepts any picture that fits, and changes just the pixels under it to that
   picture's.
+
+**New sprites**
+- `set_sprite` succeeds exactly when the element exists, and the sprite is of its size and would be
+  readable at its position and brightness. If it fails, the Guard is exactly as it was.
+- It replaces just that element's sprite, which no other call does. It changes no position,
+  brightness, name, limit or total, nor the count of frames.
+- It returns none exactly when no pixel of the screen changed. Otherwise it returns the element's
+  rectangle, and no pixel outside that changed.
 
 **Saves**
 - A Guard's own save is always usable. Restoring it with the same background and elements gives the
@@ -271,7 +338,7 @@ number of frames, or begin a session when a customer arrives. They say nothing o
 - That a save of an unknown version is unusable, and the reasons that `restore` gives.
 - The byte layout, that the same contents give the same bytes, and the sizes and times above.
 - That a save that's half written over another is refused. That rests on a 64-bit checksum.
-- Both examples above, which test/readme.sh runs.
+- The three examples above, which test/readme.sh runs.
 - The defaults of `Element`, `Policy` and `Forecast`, which case of an error is given, and making a
   `Picture`.
 

@@ -39,3 +39,6 @@ expect_output "slot 0: 2376000 frames, carried on [true]"
 printf torn | tee wear0.save > wear1.save
 if ./example; then echo "it started with no usable save"; exit 1; fi
 [ "$(cat wear0.save wear1.save)" = torntorn ]
+
+build_example 3
+expect_output "redraw 200 x 80"
