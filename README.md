@@ -172,7 +172,8 @@ fields and the last. The checksum catches accidents, and not forgery.
 
 ## Every element stays readable
 
-An element never moves, dims or brightens into its background, unless you ask for that.
+An element's ink, which is its most visible pixels, never moves, dims or brightens into the
+background, unless you ask for that.
 
 - A pixel's *visibility* is the largest difference, among its three channels, between the level
   shown and the background's level there.
@@ -244,8 +245,8 @@ It fails with a `SpriteError`, and changes nothing, in these cases:
 **So a sprite that's accepted today may be refused tomorrow.** On black, an element that has dimmed
 to 60% refuses a gray of 70, which would show as 42. If a change must never be refused for that, give
 the element a `least_visibility` of 0, and keep it legible by your choice of its area and minimum.
-Otherwise try again after a later `rebalance`, or save and restore with the new sprite, which starts
-that element afresh and ends any session.
+Otherwise save and restore with the new sprite, which starts that element afresh and ends any session.
+Trying again after a later `rebalance` may never work, since that goes by the old sprite.
 
 ## Limits
 
@@ -274,23 +275,26 @@ sprite here is the latest one that was accepted.
 
 **Wear**
 - `wear_at` and `history` give exactly what counting every frame of `screen()` would, and no total
-  overflows. `advance` counts all of its frames, or fails and counts none if they'd pass the limit.
+  overflows.
+- `advance` counts all of its frames, or fails and counts none if the count would pass its limit.
+  That the limit is 74,000 years, at 60 frames a second, is only tested.
 - `resume` never refuses a Guard's own history for a screen of that size, and keeps its totals.
-- A call on a Guard settles a tile only if it leaves one of that tile's pixels different.
+- The totals are stored in tiles. A call rewrites a tile's totals only if it changes a pixel there.
 
 **The welcome screen**
 - No two elements share a pixel. Each stays on the screen, inside the area that it was given, and
-  at or above its minimum brightness. `new` accepts every layout that starts that way.
+  at or above its minimum brightness. `new` accepts exactly the layouts that start that way.
 - Outside a session, `screen()` is exactly the given background with each sprite blended over it,
   where and as bright as `places()` reports. So no solid pixel is hidden, or below its minimum.
-- Every element is readable, going by the position and the least visibility that it was given.
+- Every element is [readable](#every-element-stays-readable). That protects only its ink, and only
+  as far as the ink would stand out where you first put the element. So a faint part of a sprite can
+  still vanish, and so can a new sprite that matches the background at that first place.
 - Only `rebalance` moves or dims an element. It reports every pixel that it changes, and keeps
   within the policy's steps.
-- An element only moves to a place that scores better than staying, at the brightness that it's then
-  shown at. A score is the sum of the glow that it adds to each subpixel times the wear there, with
-  the wear rounded as NOTES.md says.
-- Outside a session, `rebalance` gives each element in turn a place with the best score of those
-  that are free, in reach and readable at its new brightness.
+- Outside a session, `rebalance` gives each element in turn the best of the places that are free, in
+  reach and readable at its new brightness. It moves only if that's better than staying. The best
+  place has the lowest sum, over its subpixels, of the glow that the element adds times the wear
+  that's already there, [rounded](#limits).
 
 **Sessions**
 - No call moves or dims an element during a session, and `rebalance` then changes nothing at all.
@@ -301,8 +305,10 @@ sprite here is the latest one that was accepted.
 **New sprites**
 - `set_sprite` succeeds exactly when the element exists, and the sprite is of its size and would be
   readable at its position and brightness. If it fails, the Guard is exactly as it was.
-- It replaces just that element's sprite, which no other call does. It changes no position,
-  brightness, name, limit or total, nor the count of frames.
+- A sprite is never refused as unreadable if the element's `least_visibility` is 0, or if the element
+  is where you gave it and fully lit. Otherwise even a clock's next minute may be refused.
+- `set_sprite` replaces just that element's sprite, and no other call changes a sprite. It changes
+  no position, brightness, name, limit or total, nor the count of frames.
 - It returns none exactly when no pixel of the screen changed. Otherwise it returns the element's
   rectangle, and no pixel outside that changed.
 
@@ -314,8 +320,8 @@ sprite here is the latest one that was accepted.
   session and keeps every rule here.
 - `restore` fails only if `new` would refuse the layout, or no save is usable. It uses the earliest
   usable save with the most frames, and keeps that one's frames and totals exactly.
-- An element that's reported to carry on has the corner of a saved one of its name, and that one's
-  brightness raised to its minimum. Any other is where it's given, fully lit.
+- An element that's reported to carry on has the position and brightness of a saved element with
+  the same name, brightened to its minimum if need be. Any other is where it's given, fully lit.
 - A save's totals take at most 25 bytes a pixel.
 
 **Panics**
@@ -344,6 +350,7 @@ number of frames, or begin a session when a customer arrives. They say nothing o
 
 ## What's checked at run time
 
-A number outside its type, such as a negative count of frames or a coordinate over 65,535, is a
-panic. So is breaking a `require` of `Picture` or `Rect`, such as asking for a row or a part that
-isn't wholly inside the picture.
+A number outside its type is a panic, such as a negative count of frames, or a coordinate that's
+negative or over 65,535. So an area may hang off the screen's right or bottom, but not its left or
+top. Breaking a `require` of `Picture` or `Rect` is a panic too, such as asking for a row or a part
+that isn't wholly inside the picture.
