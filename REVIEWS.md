@@ -48,3 +48,45 @@ None of these breaks a stated rule. A year here has a rebalance every hour, with
 5. **README.md's restart example won't start if either file can't be read,** even when the other is
    a good save. With wear0.save a folder or a broken link, it exits with an error, and never tries
    wear1.save. Nothing is lost, but a locker that copies the example stays down until someone comes.
+
+## 2027-01-08, second review, at 1f98f14
+
+**No bug found.** Three more gaps are listed for the owner. The five above weren't tried again.
+
+### What was tried
+The first review checked that the rules are kept. This one mostly asked what they do to a real page.
+- 86 simulated years, on seven kinds of page, with clear and solid backings, blank nights, longer
+  steps and blinking. Rebalancing cut the ink's worst added or spared wear by more than half, except
+  in gap 8.
+- 1,000 random kiosks, each run six ways: plain, with the channels rotated, shifted across the tiles,
+  with split frames and idle calls, restored before each rebalance, and with other colors in clear
+  pixels. All six agreed, in a plain build, a `--dev` one and one with `--no-avx512 --min`. No other
+  processor was tried.
+- README.md's restart example, killed in mid-run 417 times, and with a write that failed partway.
+  It never left a damaged save or lost a finished one. That isn't a real power cut.
+- At 1920 x 1080 of noise: a history through JSON came back exact, restoring from six saves took
+  about the memory that README.md gives, and a 1900 x 1060 element rebalanced in under 0.2 s.
+
+### For the owner to decide
+None of these breaks a stated rule. The page is navy (8, 16, 40), 240 x 136. The element is the demo's
+white lettering PRESS, 58 x 14, given at (90, 80), with the screen as its area and a minimum of 60.
+*Backed* means that it's a `Sprite.opaque` of 66 x 22, on navy with a margin of 4, as if cut from a
+picture of the page. A year is as above.
+
+6. **An element with a solid backing settles on the background's own text, and hides it.** Covering
+   bright pixels scores best, and only an element's ink has to stay readable. README.md doesn't warn
+   of this.
+   - With a white HELP of 46 x 14 in the background at (100, 115), the backed PRESS hid the whole word
+     for 7,372 of the year's 8,760 hours. With no backing, it never did.
+   - At its smallest: the background is black, black, black, white. A solid 2 x 1 sprite, white and
+     then black, is given at x = 0, with the screen as its area. After 1,000 frames and a rebalance,
+     the screen is black, black, white, black.
+7. **Such an element also sticks to the edge of a bright band.** With the page white from row 110
+   down, the backed PRESS was at y = 92 from the 96th hour to the end of the year, and cut a notch of
+   66 x 4 from the band. Its worst added wear was 2,476 hours of white, against 249 with no backing,
+   and 8,751 with no rebalancing. README.md says that a backing that matches the page doesn't hold
+   an element back, which is true only of readability.
+8. **A blinking prompt may never move or dim.** `rebalance` goes by the sprite of that moment, and a
+   timer can fall in the same phase of the blink every time. PRESS was swapped by `set_sprite` with a
+   clear sprite for half of the frames. Rebalanced while clear, it stayed at (90, 80) and 100% all
+   year, with no error, and added 4,375 hours of white. Rebalanced while lit, it added 93.
