@@ -13,6 +13,10 @@ pub fn gray(level: u8) -> Color { Color { red: level, green: level, blue: level 
 
 pub fn point(x: Pixels, y: Pixels) -> Point { Point { x, y } }
 
+pub fn row(colors: [Color]) -> Picture {
+  Picture.from_rgb(colors.size, 1, colors.flat_map(color => [color.red, color.green, color.blue]))
+}
+
 pub fn noise(edit rng: Rng, width: Pixels, height: Pixels) -> Picture {
   Picture.from_rgb(width, height, rng.bytes(width * height * 3))
 }

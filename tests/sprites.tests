@@ -1,7 +1,7 @@
 // Checks that an element takes a new sprite where it stands, or else that nothing changes.
 
 import burnguard { Color, Element, Guard, Picture, Policy, Sprite, SpriteError, Wear }
-import ../src/samples { gray, point, rect }
+import ../src/samples { gray, point, rect, row }
 
 const red = Color { red: 255, green: 0, blue: 0 }
 const green = Color { red: 0, green: 255, blue: 0 }
@@ -12,10 +12,6 @@ const sudden = Policy { max_dim_step: 100, full_dim_lead: 1 }
 
 fn solid(color: Color, width: Int = 1, height: Int = 1) -> Sprite {
   Sprite.opaque(Picture.filled(width, height, color))
-}
-
-fn row(colors: [Color]) -> Picture {
-  Picture.from_rgb(colors.size, 1, colors.flat_map(color => [color.red, color.green, color.blue]))
 }
 
 fn black(width: Int, height: Int) -> Picture { Picture.filled(width, height, gray(0)) }

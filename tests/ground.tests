@@ -1,0 +1,80 @@
+// Checks that an element keeps to the kind of background that it was given on.
+
+import burnguard { Color, Element, Guard, Picture, Rect, Sprite }
+import ../demo/art { lettering }
+import ../src/layout { Place }
+import ../src/samples { gray, point, rect, row }
+import ../src/sprite { paint }
+
+const black = Color { red: 0, green: 0, blue: 0 }
+const white = Color { red: 255, green: 255, blue: 255 }
+const navy = Color { red: 8, green: 16, blue: 40 }
+
+const frames_per_hour = 216_000
+
+// A solid sprite of one row, which is given at x = 0 and may go anywhere.
+fn strip(colors: [Color]) -> Element {
+  Element { sprite: Sprite.opaque(row(colors)), at: point(0, 0), area: rect(0, 0, 9, 1) }
+}
+
+// Returns the column that the first element ends up in.
+fn play_round(edit guard: Guard) -> Int {
+  guard.advance(1000)
+  _ = guard.rebalance()
+  guard.places()[0].bounds.x
+}
+
+test "an element's backing doesn't hide a white pixel of a black page" {
+  var guard = Guard.new(row([black, black, black, white]), [strip([white, black])])
+  expect play_round(edit guard) == 1
+  expect guard.screen() == row([black, white, black, white])
+}
+
+test "an element's clear pixels keep off a white pixel too, so its next sprite shows" {
+  sprite = Sprite.from_rgba(2, 1, [0, 0, 0, 0, 255, 255, 255, 255])
+  clock = Element { sprite, at: point(1, 0), area: rect(0, 0, 3, 1) }
+  var guard = Guard.new(row([white, black, black]), [clock])
+  expect play_round(edit guard) == 1
+  expect guard.set_sprite(0, Sprite.opaque(row([white, white]))) == rect(1, 0, 2, 1)
+}
+
+fn write_word(edit page: Picture, word: Str, bounds: Rect) {
+  place = Place { bounds, brightness: 100, area: bounds, min_brightness: 100 }
+  paint(edit page, page.bounds(), lettering(word, 2, white), place)
+}
+
+// White lettering on a solid navy backing, which may go anywhere on the page.
+fn backed_lettering(page: Picture) -> Guard {
+  var backed = Picture.filled(66, 22, navy)
+  write_word(edit backed, "PRESS", rect(4, 4, 58, 14))
+  sprite = Sprite.opaque(backed)
+  Guard.new(page, [Element { sprite, at: point(90, 80), area: page.bounds(), min_brightness: 60 }])
+}
+
+test "backed lettering keeps off a white band for a year, and spreads its wear" {
+  set_time_limit(120s)
+  var page = Picture.filled(240, 136, navy)
+  page.edit_rows(rect(0, 110, 240, 26), (_, edit levels) => levels.fill(255))
+  var guard = backed_lettering(page)
+  for _ in 0..8760 {
+    guard.advance(frames_per_hour)
+    _ = guard.rebalance()
+    expect guard.places()[0].bounds.bottom() <= 110
+  }
+
+  for at, total in guard.history().totals {
+    expect total - Int(page.levels[at]).pow(2) * guard.frames() < 500 * frames_per_hour * 65_025
+  }
+}
+
+test "backed lettering never covers a pixel of the page's own word in a year" {
+  set_time_limit(120s)
+  var page = Picture.filled(240, 136, navy)
+  write_word(edit page, "HELP", rect(100, 115, 46, 14))
+  var guard = backed_lettering(page)
+  for _ in 0..8760 {
+    guard.advance(frames_per_hour)
+    _ = guard.rebalance()
+    expect not page.cropped(guard.places()[0].bounds).levels.has(255)
+  }
+}
