@@ -13,11 +13,13 @@ import ./src/choosing { choose_save, is_newest }
 import ./src/dimming { next_brightness, safe_brightness, wear_lead }
 import ./src/geometry
 import ./src/ghost { render_ghost }
+import ./src/ground { Ground }
 import ./src/ink { Ink }
 import ./src/layout { Layout }
 import ./src/ledger { Ledger, changes_add_up, max_frames, wear_from }
 import ./src/picture { already_shows }
 import ./src/placing { carried_place, pair_off, resolve_overlaps }
+import ./src/plain_ground { Site }
 import ./src/plain_score { Trial }
 import ./src/plain_visibility { Design }
 import ./src/saving { Save, SavedElement, decode, encode }
@@ -61,6 +63,9 @@ pub data Element {
   // Each pixel of its ink stays this many levels from the background's in some channel, or as many
   // as it started with if that's fewer. With 0, it may fade away. README.md has the whole rule.
   least_visibility: u8 = 48,
+  // It only covers background that's within this many levels, in each channel, of the range that
+  // it starts on. With 255, it may cover any.
+  leeway: u8 = 32,
   // Identifies it in a save, across updates. Elements that share a name pair off in order.
   name: Text = "",
 }
@@ -87,6 +92,7 @@ pub type Guard {
   background: Picture,
   sprites: List<Sprite>,
   inks: List<Ink>,
+  grounds: List<Ground>,
   names: List<Text>,
   layout: Layout,
   ledger: Ledger,
@@ -98,9 +104,13 @@ pub type Guard {
   claim @names.size == @sprites.size
   claim @inks.size == @sprites.size
     and every i, ink in @inks { ink.is_for(@sprites[i], @background) }
+  claim every ground in @grounds { ground.site.background == @background }
 
   // Every element is readable, where it is and as bright as it is.
   claim are_readable(@inks, @places())
+
+  // Every element is on the kind of background that it was given on.
+  claim are_on_ground(@grounds, @places())
 
   // Outside a session, the screen shows the elements just as `places` reports them.
   claim every spot: Subpixel {
@@ -117,6 +127,7 @@ pub type Guard {
   claim every method { @background == old @background }
   claim every method { has_same_limits(@places(), (old self).places()) }
   claim every method { @names == old @names }
+  claim every method { identical(@grounds, old @grounds) }
 
   // Only `set_sprite` changes a sprite, or what it takes for an element to be readable.
   claim every method except [set_sprite] { @sprites == old @sprites }
@@ -172,7 +183,8 @@ fn start(take background: Picture, elements: [Element], take counted: Ledger) ->
 
   placed = given_layout(background, elements)
   inks = inks_of(background, elements)
-  assemble(background, elements, inks, placed, counted)
+  grounds = grounds_of(background, elements)
+  assemble(background, elements, inks, grounds, placed, counted)
 }
 
 pub data Restored {
@@ -216,9 +228,10 @@ pub fn Guard.restore(take background: Picture, elements: [Element], saves: [List
   Save { history, elements: saved } = take choice.save
 
   inks = inks_of(background, elements)
+  grounds = grounds_of(background, elements)
   (placed, carried_on) = place_from(saved, background, elements, inks, given)
   counted = Ledger.resume(background, history) catch _ { panic("a usable save's wear is possible") }
-  guard = assemble(background, elements, inks, placed, counted)
+  guard = assemble(background, elements, inks, grounds, placed, counted)
   Restored { guard, used: choice.index, refusals, carried_on }
 }
 
@@ -256,22 +269,32 @@ fn inks_of(background: Picture, elements: [Element]) -> List<Ink> {
   elements.map(element => Ink.new(element.sprite, background, element.at, element.least_visibility))
 }
 
+fn grounds_of(background: Picture, elements: [Element]) -> List<Ground> {
+  proved require can_start(background, elements)
+  claim are_grounds_of(result, background, elements)
+
+  elements.map(element => Ground.new(background, element.first_place().bounds, element.leeway))
+}
+
 fn assemble(
   take background: Picture,
   elements: [Element],
   take inks: List<Ink>,
+  take grounds: List<Ground>,
   take placed: Layout,
   take counted: Ledger,
 ) -> Guard {
   proved require counted.screen == background and are_inks_of(inks, background, elements)
   proved require is_layout_of(placed, background, elements) and are_readable(inks, placed.places)
+  proved require are_grounds_of(grounds, background, elements)
+  proved require are_on_ground(grounds, placed.places)
   claim result.is_made_of(background, elements) and not result.is_in_session
   claim result.places() == placed.places and result.ledger.has_same_wear(old counted)
 
   sprites = elements.map(element => element.sprite)
   names = elements.map(element => element.name)
   redraw(edit counted, background.bounds(), background, sprites, placed)
-  Guard { background, sprites, inks, names, layout: placed, ledger: counted }
+  Guard { background, sprites, inks, grounds, names, layout: placed, ledger: counted }
 }
 
 // What the display should be showing. This is the picture whose frames are counted.
@@ -609,6 +632,8 @@ pub spec fn Guard.is_made_of(self, background: Picture, elements: [Element]) -> 
         and @inks.get(index) is some(ink)
         and ink.design.start == element.at
         and ink.design.least_visibility == element.least_visibility
+        and @grounds.get(index) is some(ground)
+        and ground.site == element.site(background)
     }
 }
 
@@ -628,6 +653,15 @@ spec fn Element.design(self, background: Picture) -> Design {
 spec fn are_inks_of(inks: [Ink], background: Picture, elements: [Element]) -> Bool {
   inks.size == elements.size
     and every index, ink in inks { ink.design == elements[index].design(background) }
+}
+
+spec fn Element.site(self, background: Picture) -> Site {
+  Site { background, given: @sprite.bounds_at(@at), leeway: @leeway }
+}
+
+spec fn are_grounds_of(grounds: [Ground], background: Picture, elements: [Element]) -> Bool {
+  grounds.size == elements.size
+    and every index, ground in grounds { ground.site == elements[index].site(background) }
 }
 
 spec fn is_layout_of(placed: Layout, background: Picture, elements: [Element]) -> Bool {
@@ -690,6 +724,11 @@ spec fn are_readable(inks: [Ink], places: [Place]) -> Bool {
 
 spec fn is_readable(ink: Ink, place: Place) -> Bool {
   ink.design.is_readable(place.bounds.corner(), place.brightness)
+}
+
+spec fn are_on_ground(grounds: [Ground], places: [Place]) -> Bool {
+  grounds.size == places.size
+    and every index, place in places { grounds[index].site.is_ground(place.bounds) }
 }
 
 // It keeps to the policy, and only moves to a place that scores better, at the new brightness.

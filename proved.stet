@@ -138,6 +138,28 @@ spec fn gap(screen: Picture, background: Picture, spot: Subpixel) -> Int {
   (Int(screen.level(spot)) - background.level(spot)).abs()
 }
 
+// An element that's given on the page's plain color never covers the page's own text, or a band, if
+// that differs from the plain color by more than its leeway.
+pub proof fn no_detail_of_the_page_is_covered(
+  guard: Guard,
+  background: Picture,
+  elements: [Element],
+  index: Size,
+  plain: u8,
+  detail: Subpixel,
+) {
+  require guard.is_made_of(background, elements), index < elements.size
+  require every spot: Subpixel {
+    if spot.is_in(elements[index].sprite.bounds_at(elements[index].at))
+        and spot.channel == detail.channel {
+      background.level(spot) == plain
+    }
+  }
+
+  require (Int(background.level(detail)) - plain).abs() > elements[index].leeway
+  claim not detail.is_in(guard.places()[index].bounds)
+}
+
 // After a change, the Guard is made of the same elements but for that sprite. So the other laws
 // here hold of the latest sprites, including those on readability and restoring.
 pub fn a_new_sprite_is_as_though_given(
