@@ -15,8 +15,9 @@
 6. Nothing moves while a customer is using the screen.
 7. An element only moves to a place that spreads the wear better than staying would, going by
    the rounded wear that scores use.
-8. Every element is readable on the welcome screen, after any calls. README.md defines the word.
-9. No free, readable place in reach scores better than the one that an element takes.
+8. Every element is on its ground, and readable, after any calls. README.md defines those words.
+9. No place that's free, in reach, readable and on its ground scores better than the one that an
+   element takes.
 10. Restored from its own save with the same background and elements, each with its latest sprite, a
     guard answers all later calls exactly as the saved one would have, once any session had ended.
 11. A save that's cut short, has bytes added at its end, or has any one byte changed is never used.
@@ -40,8 +41,8 @@
 - A step of brightness, up or down, has its size halved, rounding down and perhaps to nothing, until
   the element is readable where it stands. A step down is halved until it also adds no contrast with
   the background that the element covers. So dark lettering on a light background stays as it is.
-- Only where a step ends has to be readable. So an element may jump a thin stripe of its own color,
-  and a long step may take it from lighter than its background to darker.
+- Only where a step ends has to be readable and on its ground. So an element may jump a thin stripe
+  of any color, and a long step may take it from lighter than its background to darker.
 - A refused change of sprite gets one reason, the first that applies: no such element (as for a
   negative position), another size, and then unreadable.
 - To blank the screen at night, begin a session and draw black. `draw` fails outside a session.

@@ -133,7 +133,8 @@ and totals are always kept whole, and the guard starts outside a session.
 1. Elements are matched to saved ones by `name`, which is empty unless you give one. Those that
    share a name, even the empty one, pair off in order. Saved ones left over are ignored.
 2. A matched element takes its saved top left corner and its saved brightness, raised to its minimum
-   if need be. It *carries on* if it's then on the screen, inside its area and readable.
+   if need be. It *carries on* if it's then on the screen, inside its area, on its ground and
+   readable.
 3. Every other element *starts afresh*: where it's given, fully lit.
 4. Then all the elements that carry on and overlap any other start afresh instead, all at once. This
    repeats until none overlaps.
@@ -170,6 +171,23 @@ The runs cover the screen exactly, left to right and then top to bottom, and go 
 the next. Each is as long as it can be, up to 256 pixels. Later versions will keep the first three
 fields and the last. The checksum catches accidents, and not forgery.
 
+## Every element stays on its ground
+
+An element keeps to the kind of background that you put it on, so it doesn't hide the page's own
+text or stick to a bright band.
+
+- Each `Element` has a `leeway`, from 0 to 255. It's 32 unless you give one. With 255, the element
+  may cover any background.
+- For each channel, take the lowest and the highest background level under the element's whole
+  rectangle, where you gave it. Widen that range by the leeway at both ends.
+- The element is *on its ground* where every background level under its whole rectangle, clear
+  pixels included, is in its channel's range. An empty rectangle always is.
+
+This goes by levels alone. So **an element that's given on a busy background may still cover details
+of similar colors,** and one that's given on even a single white pixel of a dark page may cover the
+page's white text. And **a picture behind an element may leave it fewer places,** or none, since one
+pixel that's out of range rules a place out. A greater leeway frees it.
+
 ## Every element stays readable
 
 An element's ink, which is its most visible pixels, never moves, dims or brightens into the
@@ -181,16 +199,16 @@ background, unless you ask for that.
   element may fade away, which spreads the wear best.
 - A sprite pixel's *given* visibility is what it has where you put the element, fully lit. The
   element's *ink* is those pixels whose given visibility is at least half of the greatest in that
-  element. So soft edges, and a backing that matches the page, don't hold it back. Nor does a faint
-  caption beside a bright logo, so make that an element of its own.
+  element. So soft edges, and a backing that matches the page, needn't stay visible. Nor need a
+  faint caption beside a bright logo, so make that an element of its own.
 - An element is *readable* when each pixel of its ink has at least the least visibility, or its own
   given visibility if that's smaller. So every element starts readable, and no layout is refused
   for this.
 
 `rebalance` halves a step of brightness, up or down and perhaps to nothing, until it leaves the
 element readable where it stands. The element then takes the best of the places that are free, in
-reach and readable at its new brightness. **A busy background may leave an element few places to
-go,** or none, since one pixel of ink that matches it rules a place out.
+reach, on its ground and readable at its new brightness. **A busy background may leave an element
+few places to go,** or none, since one pixel of ink that matches it rules a place out.
 
 ## Changing an element's picture
 
@@ -289,12 +307,14 @@ sprite here is the latest one that was accepted.
 - Every element is [readable](#every-element-stays-readable). That protects only its ink, and only
   as far as the ink would stand out where you first put the element. So a faint part of a sprite can
   still vanish, and so can a new sprite that matches the background at that first place.
+- Every element is [on its ground](#every-element-stays-on-its-ground). So one that's given on a
+  plain color never covers a pixel that differs from that color by more than its leeway.
 - Only `rebalance` moves or dims an element. It reports every pixel that it changes, and keeps
   within the policy's steps.
 - Outside a session, `rebalance` gives each element in turn the best of the places that are free, in
-  reach and readable at its new brightness. It moves only if that's better than staying. The best
-  place has the lowest sum, over its subpixels, of the glow that the element adds times the wear
-  that's already there, [rounded](#limits).
+  reach, on its ground and readable at its new brightness. It moves only if that's better than
+  staying. The best place has the lowest sum, over its subpixels, of the glow that the element adds
+  times the wear that's already there, [rounded](#limits).
 
 **Sessions**
 - No call moves or dims an element during a session, and `rebalance` then changes nothing at all.

@@ -104,7 +104,8 @@ pub type Guard {
   claim @names.size == @sprites.size
   claim @inks.size == @sprites.size
     and every i, ink in @inks { ink.is_for(@sprites[i], @background) }
-  claim every ground in @grounds { ground.site.background == @background }
+  claim @grounds.size == @sprites.size
+    and every i, ground in @grounds { ground.is_for(@sprites[i], @background) }
 
   // Every element is readable, where it is and as bright as it is.
   claim are_readable(@inks, @places())
@@ -229,7 +230,7 @@ pub fn Guard.restore(take background: Picture, elements: [Element], saves: [List
 
   inks = inks_of(background, elements)
   grounds = grounds_of(background, elements)
-  (placed, carried_on) = place_from(saved, background, elements, inks, given)
+  (placed, carried_on) = place_from(saved, background, elements, inks, grounds, given)
   counted = Ledger.resume(background, history) catch _ { panic("a usable save's wear is possible") }
   guard = assemble(background, elements, inks, grounds, placed, counted)
   Restored { guard, used: choice.index, refusals, carried_on }
@@ -241,17 +242,20 @@ fn place_from(
   background: Picture,
   elements: [Element],
   inks: [Ink],
+  grounds: [Ground],
   given: Layout,
 ) -> (Layout, List<Bool>) {
   proved require are_inks_of(inks, background, elements) and given.screen == background.bounds()
+  proved require are_grounds_of(grounds, background, elements)
   proved require given.places == elements.map(element => element.first_place())
   claim is_layout_of(result.0, background, elements) and are_readable(inks, result.0.places)
+  claim are_on_ground(grounds, result.0.places)
   claim is_placed_from(saved, result.0.places, result.1, background, elements)
 
   matches = pair_off(elements.map(element => element.name), saved)
   var carried = List.filled_by(elements.size, index => {
-    graphic = elements[index].sprite
-    carried_place(given.places[index], try matches[index], graphic, inks[index], background)
+    (graphic, ink, ground) = (elements[index].sprite, inks[index], grounds[index])
+    carried_place(given.places[index], try matches[index], graphic, ink, ground, background)
   })
 
   placed = resolve_overlaps(given, edit carried)
@@ -367,8 +371,8 @@ pub fn Guard.advance(edit self, frames: Frames) fails TooManyFrames {
 }
 
 // Adjusts each element's brightness, and moves it to the nearby place that spreads the wear best,
-// while keeping it readable. Returns the parts of the screen that it redrew. During a session it
-// does nothing.
+// while keeping it readable and on its ground. Returns the parts of the screen that it redrew.
+// During a session it does nothing.
 pub fn Guard.rebalance(edit self, policy: Policy = Policy {}) -> List<Rect> {
   claim if old @is_in_session { result.is_empty() and identical(self, old self) }
   claim is_same_outside(result, @screen(), (old self).screen())
@@ -384,6 +388,7 @@ pub fn Guard.rebalance(edit self, policy: Policy = Policy {}) -> List<Rect> {
         @places(),
         graphic,
         @inks[i],
+        @grounds[i],
         @background,
         old @ledger,
         policy,
@@ -395,7 +400,7 @@ pub fn Guard.rebalance(edit self, policy: Policy = Policy {}) -> List<Rect> {
   var parts = List<Rect>()
   for index in 0..@sprites.size {
     invariant has_places(@sprites, @layout.places)
-    invariant are_readable(@inks, @layout.places)
+    invariant are_readable(@inks, @layout.places) and are_on_ground(@grounds, @layout.places)
     invariant every i, was in (old self).places() {
       now = @layout.places[i]
       if i < index {
@@ -412,6 +417,7 @@ pub fn Guard.rebalance(edit self, policy: Policy = Policy {}) -> List<Rect> {
         @layout.places,
         @sprites[i],
         @inks[i],
+        @grounds[i],
         @background,
         @ledger,
         policy,
@@ -425,7 +431,8 @@ pub fn Guard.rebalance(edit self, policy: Policy = Policy {}) -> List<Rect> {
 
     spec earlier = @layout.places
     before = @layout.places[index]
-    dim_and_move(edit @layout, index, @sprites[index], @inks[index], @background, @ledger, policy)
+    (graphic, ink, ground) = (@sprites[index], @inks[index], @grounds[index])
+    dim_and_move(edit @layout, index, graphic, ink, ground, @background, @ledger, policy)
     after = @layout.places[index]
 
     // Only a part that covers the old place and the new one has to be redrawn.
@@ -462,6 +469,7 @@ fn dim_and_move(
   index: Size,
   graphic: Sprite,
   ink: Ink,
+  ground: Ground,
   background: Picture,
   counted: Ledger,
   policy: Policy,
@@ -471,8 +479,11 @@ fn dim_and_move(
   proved require placed.places[index].bounds
     == graphic.bounds_at(placed.places[index].bounds.corner())
   proved require ink.is_for(graphic, background) and is_readable(ink, placed.places[index])
+  proved require ground.is_for(graphic, background)
+  proved require ground.site.is_ground(placed.places[index].bounds)
   claim placed.differs_only_at(index, old placed)
   claim is_readable(ink, placed.places[index])
+    and ground.site.is_ground(placed.places[index].bounds)
   claim is_good_step(
     (old placed).places[index],
     placed.places[index],
@@ -488,6 +499,7 @@ fn dim_and_move(
     placed.places,
     graphic,
     ink,
+    ground,
     background,
     counted,
     policy,
@@ -499,7 +511,7 @@ fn dim_and_move(
   placed.set_brightness(index, safe_brightness(wanted, graphic, ink, before, background))
 
   // The move comes second, since which position is best depends on the brightness.
-  corner = best_corner(placed, index, graphic, ink, background, counted, policy.max_shift)
+  corner = best_corner(placed, index, graphic, ink, ground, background, counted, policy.max_shift)
   placed.move(index, corner)
 }
 
@@ -711,6 +723,7 @@ spec fn all_still_fit(saved: [SavedElement], background: Picture, elements: [Ele
       and saved[i].brightness >= element.min_brightness
       and background.bounds().contains(bounds)
       and element.area.contains(bounds)
+      and element.site(background).is_ground(bounds)
       and element.design(background).is_readable(saved[i].corner, saved[i].brightness)
       and every j in 0..i {
         not bounds.overlaps(elements[j].sprite.bounds_at(saved[j].corner))
@@ -747,13 +760,14 @@ spec fn is_good_step(
     and (to == from or trial.score(to) < trial.score(from))
 }
 
-// No free, readable place in reach scores better than the one that the element took.
+// No place that's free, in reach, readable and on its ground scores better than the one it took.
 spec fn is_best_step(
   index: Int,
   before: [Place],
   after: [Place],
   graphic: Sprite,
   ink: Ink,
+  ground: Ground,
   background: Picture,
   counted: Ledger,
   policy: Policy,
@@ -764,7 +778,8 @@ spec fn is_best_step(
   every corner: Point {
     if is_free(index, corner, before, after, background.bounds())
         and is_near(corner, was.bounds.corner(), policy.max_shift)
-        and ink.design.is_readable(corner, now.brightness) {
+        and ink.design.is_readable(corner, now.brightness)
+        and ground.site.is_ground(was.bounds.moved_to(corner)) {
       trial.score(now.bounds.corner()) <= trial.score(corner)
     }
   }

@@ -1,5 +1,6 @@
 // Decides which elements carry on from a save, and which start afresh where they're given.
 
+import ./ground { Ground }
 import ./ink { Ink }
 import ./layout { Layout, Place }
 import ./picture { Picture }
@@ -43,9 +44,10 @@ pub fn carried_place(
   saved: SavedElement,
   sprite: Sprite,
   ink: Ink,
+  ground: Ground,
   background: Picture,
 ) -> Place? {
-  proved require ink.is_for(sprite, background)
+  proved require ink.is_for(sprite, background) and ground.is_for(sprite, background)
   spec wanted = Place {
     ..given,
     bounds: sprite.bounds_at(saved.corner),
@@ -56,11 +58,13 @@ pub fn carried_place(
   claim (result is not none)
     == (background.bounds().contains(wanted.bounds)
       and given.area.contains(wanted.bounds)
+      and ground.site.is_ground(wanted.bounds)
       and ink.design.is_readable(saved.corner, wanted.brightness))
 
   bounds = sprite.bounds_at(saved.corner)
   brightness = max(saved.brightness, given.min_brightness)
   if not (background.bounds().contains(bounds) and given.area.contains(bounds)) { return none }
+  if not ground.is_under(bounds, background) { return none }
   if not ink.is_readable(sprite, background, saved.corner, brightness) { return none }
   Place { ..given, bounds, brightness }
 }

@@ -53,6 +53,9 @@ pub fn random_least_visibility(edit rng: Rng) -> u8 {
   u8([0, 0, rng.below(16), 48, rng.below(256), 255][rng.below(6)])
 }
 
+// It's often high, for the same reason.
+pub fn random_leeway(edit rng: Rng) -> u8 { u8([0, 32, rng.below(256), 255, 255][rng.below(5)]) }
+
 // The plain way to work out a subpixel of a dimmed sprite, over a background.
 pub fn plain_level(level: u8, brightness: Int, opacity: u8, behind: u8) -> u8 {
   share = F64(opacity) / 255.0
@@ -75,5 +78,13 @@ pub fn is_plainly_readable(now: [Int], given: [Int], least: Int) -> Bool {
   greatest = given.max() else return true
   every at, visibility in now {
     2 * given[at] < greatest or visibility >= min(least, given[at])
+  }
+}
+
+// The plain way to tell whether an element is on its ground, from the background's levels under it.
+pub fn is_plainly_on_ground(now: [u8], given: [u8], leeway: Int) -> Bool {
+  every at, level in now {
+    alike = List.filled_by(given.size / 3, pixel => Int(given[pixel * 3 + at % 3]))
+    alike.any(low => low - leeway <= level) and alike.any(high => level <= high + leeway)
   }
 }

@@ -1,21 +1,24 @@
 // Chooses where an element goes next.
 
 import ./geometry { Pixels, Point, Rect, max_pixels }
+import ./ground { Ground }
 import ./ink { Ink }
-import ./layout { Layout }
+import ./layout { Layout, Percent }
 import ./ledger { Ledger }
 import ./picture { Picture }
 import ./plain_score { Trial }
 import ./scoring { Patch }
 import ./sprite { Sprite }
 
-// The best readable corner that the layout allows, at most `max_shift` away on each axis. A tie
-// goes to the nearest, so an element only moves if that's better than staying.
+// The best corner that the layout allows, at most `max_shift` away on each axis, where the element
+// is readable and on its ground. A tie goes to the nearest, so an element only moves if that's
+// better than staying.
 pub fn best_corner(
   layout: Layout,
   index: Size,
   sprite: Sprite,
   ink: Ink,
+  ground: Ground,
   background: Picture,
   ledger: Ledger,
   max_shift: Pixels,
@@ -24,18 +27,18 @@ pub fn best_corner(
   proved require index < layout.places.size
   proved require layout.places[index].bounds
     == sprite.bounds_at(layout.places[index].bounds.corner())
-  proved require ink.is_for(sprite, background)
+  proved require ink.is_for(sprite, background) and ground.is_for(sprite, background)
   spec start = layout.places[index].bounds.corner()
   spec brightness = layout.places[index].brightness
   spec trial = Trial { ledger, background, sprite, brightness }
 
   claim layout.allows(index, result) and is_near(result, start, max_shift)
   claim result == start or trial.score(result) < trial.score(start)
-  claim result == start or ink.design.is_readable(result, brightness)
+  claim result == start or suits(result, brightness, sprite, ink, ground)
   claim every other: Point {
     if layout.allows(index, other)
         and is_near(other, start, max_shift)
-        and ink.design.is_readable(other, brightness) {
+        and suits(other, brightness, sprite, ink, ground) {
       trial.score(result) <= trial.score(other)
     }
   }
@@ -54,17 +57,20 @@ pub fn best_corner(
   scores = Patch.new(ledger, background, window).scores(sprite, place.brightness, corners)
   ranks = List.filled_by(corners.size, at => (scores[at], squared_distance(corners[at], here)))
 
-  // Readability takes another pass over the sprite, so it's only tested for a new best corner.
+  // The ground and readability each take another pass, so they're only tested for a new best
+  // corner.
   staying = corners.find(here) else panic("an element may always stay where it is")
   var best = staying
   for at, corner in corners {
     invariant best == staying
-      or (scores[best] < scores[staying] and ink.design.is_readable(corners[best], brightness))
+      or (scores[best] < scores[staying] and suits(corners[best], brightness, sprite, ink, ground))
     invariant every i in 0..at {
-      if ink.design.is_readable(corners[i], brightness) { scores[best] <= scores[i] }
+      if suits(corners[i], brightness, sprite, ink, ground) { scores[best] <= scores[i] }
     }
 
-    if ranks[at] < ranks[best] and ink.is_readable(sprite, background, corner, place.brightness) {
+    if ranks[at] < ranks[best]
+        and ground.is_under(sprite.bounds_at(corner), background)
+        and ink.is_readable(sprite, background, corner, place.brightness) {
       best = at
     }
   }
@@ -97,6 +103,16 @@ fn squared_distance(a: Point, b: Point) -> Int {
   claim result >= 0 and if a == b { result == 0 }
 
   (a.x - b.x).pow(2) + (a.y - b.y).pow(2)
+}
+
+spec fn suits(
+  corner: Point,
+  brightness: Percent,
+  sprite: Sprite,
+  ink: Ink,
+  ground: Ground,
+) -> Bool {
+  ink.design.is_readable(corner, brightness) and ground.site.is_ground(sprite.bounds_at(corner))
 }
 
 pub spec fn is_near(a: Point, b: Point, max_shift: Int) -> Bool {

@@ -30,6 +30,56 @@ test "an element's backing doesn't hide a white pixel of a black page" {
   expect guard.screen() == row([black, white, black, white])
 }
 
+test "with a leeway of 255 it does, and then starts afresh if it's restored with less" {
+  (page, element) = (row([black, black, black, white]), strip([white, black]))
+  var guard = Guard.new(page, [Element { ..element, leeway: 255 }])
+  expect play_round(edit guard) == 2
+
+  (leeway, column) = each((element.leeway, 0), (u8(254), 0), (u8(255), 2))
+  restored = Guard.restore(page, [Element { ..element, leeway }], [guard.save()])
+  expect restored.guard.places()[0].bounds.x == column and restored.carried_on == [column == 2]
+  expect restored.guard.frames() == 1000 and restored.guard.history() == guard.history()
+}
+
+test "by default, a dot may cover 32 levels more or less in a channel, and not 33" {
+  (first, second, column) = each(
+    (black, Color { red: 0, green: 0, blue: 32 }, 1),
+    (black, Color { red: 0, green: 0, blue: 33 }, 0),
+    (gray(100), Color { red: 68, green: 100, blue: 100 }, 1),
+    (gray(100), Color { red: 67, green: 100, blue: 100 }, 0),
+  )
+
+  var guard = Guard.new(row([first, second]), [strip([white])])
+  expect play_round(edit guard) == column
+}
+
+test "the range takes in every level that the element was given on" {
+  (last, column) = each((u8(132), 1), (u8(133), 0))
+  var guard = Guard.new(row([black, gray(100), gray(last)]), [strip([white, white])])
+  expect play_round(edit guard) == column
+}
+
+test "the range doesn't follow a dot up a slope, even after a new sprite or a restart" {
+  page = row([black, gray(30), gray(60)])
+  (is_changed, is_restored) = (each(false, true), each(false, true))
+  var guard = Guard.new(page, [strip([white])])
+  for column in [1, 1, 0, 1] {
+    expect play_round(edit guard) == column
+    if is_changed { _ = guard.set_sprite(0, Sprite.opaque(row([white]))) }
+    if is_restored {
+      guard = Guard.restore(page, [strip([white])], [guard.save()]).guard
+    }
+  }
+}
+
+test "an empty element is on its ground anywhere" {
+  page = row([black, white])
+  sprite = Sprite.opaque(Picture.filled(each(0, 1), 0, white))
+  saved = Guard.new(page, [Element { sprite, at: point(1, 0), area: page.bounds() }])
+  given = Element { sprite, at: point(0, 0), area: page.bounds(), leeway: 0 }
+  expect Guard.restore(page, [given], [saved.save()]).carried_on == [true]
+}
+
 test "an element's clear pixels keep off a white pixel too, so its next sprite shows" {
   sprite = Sprite.from_rgba(2, 1, [0, 0, 0, 0, 255, 255, 255, 255])
   clock = Element { sprite, at: point(1, 0), area: rect(0, 0, 3, 1) }

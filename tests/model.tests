@@ -5,8 +5,8 @@ import burnguard { Element, Guard, NoUsableSave, Picture, Place, Policy, Rect }
 import random { Rng }
 import ../src/envelope { contents_of, enclose }
 import ../src/samples {
-  another_sprite, count_each_frame, noise, plain_level, random_least_visibility, random_part,
-  random_sprite, rect,
+  another_sprite, count_each_frame, is_plainly_on_ground, noise, plain_level, random_leeway,
+  random_least_visibility, random_part, random_sprite, rect,
 }
 
 // Neither is a whole number of tiles.
@@ -96,8 +96,9 @@ fn crowded_elements(edit rng: Rng) -> List<Element> {
   [rect(52, 0, 8, 5), rect(60, 0, 10, 5), rect(52, 5, 8, 7), rect(60, 5, 10, 7)].map(cell => {
     sprite = random_sprite(edit rng, rng.below(cell.width + 1), rng.below(cell.height + 1))
     area = sprite.bounds_at(cell.corner()).grown(rng.below(9), rect(0, 0, 99, 99))
-    least_visibility = random_least_visibility(edit rng)
-    Element { sprite, at: cell.corner(), area, min_brightness: rng.below(101), least_visibility }
+    (least_visibility, leeway) = (random_least_visibility(edit rng), random_leeway(edit rng))
+    min_brightness = rng.below(101)
+    Element { sprite, at: cell.corner(), area, min_brightness, least_visibility, leeway }
   })
 }
 
@@ -140,6 +141,8 @@ fn welcome_screen(background: Picture, elements: [Element], places: [Place]) -> 
     Place { bounds, brightness, .. } = places[index]
     expect brightness >= min_brightness
     expect bounds.width == sprite.colors.width and bounds.height == sprite.colors.height
+    (now, given) = (background.cropped(bounds), background.cropped(sprite.bounds_at(element.at)))
+    expect is_plainly_on_ground(now.levels, given.levels, element.leeway)
     for at, on_screen in subpixels(bounds) {
       expect area.x <= on_screen / 3 % width < area.x + area.width
       expect area.y <= on_screen / 3 / width < area.y + area.height

@@ -6,8 +6,10 @@ import ../src/samples { gray, point, rect }
 
 const quick = Policy { full_dim_lead: 1 }
 
+// Any background is its ground, so only readability holds it back.
 fn dot(x: Int, y: Int, area: Rect, level: u8 = 255) -> Element {
-  Element { sprite: Sprite.opaque(Picture.filled(1, 1, gray(level))), at: point(x, y), area }
+  sprite = Sprite.opaque(Picture.filled(1, 1, gray(level)))
+  Element { sprite, at: point(x, y), area, leeway: 255 }
 }
 
 // Where the element is after each round.
@@ -118,8 +120,8 @@ test "white lettering moves about a navy screen for a year, and keeps off its wh
 
   // Its last row has solid pixels.
   sprite = lettering("PRESS", 2, gray(255))
-  var guard =
-    Guard.new(background, [Element { sprite, at: point(90, 80), area: background.bounds() }])
+  element = Element { sprite, at: point(90, 80), area: background.bounds(), leeway: 255 }
+  var guard = Guard.new(background, [element])
   expect guard.places()[0].bounds == rect(90, 80, 58, 14)
 
   var visited = Set<(Int, Int)>()

@@ -5,8 +5,8 @@
 import burnguard { Element, Guard, History, Picture, Place, Policy, Rect, Sprite }
 import random { Rng }
 import ../src/samples {
-  another_sprite, gray, is_plainly_readable, noise, plain_level, plain_visibilities,
-  random_least_visibility, random_part, random_sprite, rect,
+  another_sprite, gray, is_plainly_on_ground, is_plainly_readable, noise, plain_level,
+  plain_visibilities, random_least_visibility, random_leeway, random_part, random_sprite, rect,
 }
 
 test "each element dims and moves just as a plain search says" (seed: u32, is_flat: Bool) {
@@ -187,7 +187,8 @@ fn scattered_elements(edit rng: Rng, screen: Rect, is_flat: Bool) -> List<Elemen
 
     area = bounds.grown(rng.below(7), rect(0, 0, 99, 99))
     (min_brightness, least_visibility) = (rng.below(101), random_least_visibility(edit rng))
-    elements.push(Element { sprite, at: bounds.corner(), area, min_brightness, least_visibility })
+    (at, leeway) = (bounds.corner(), random_leeway(edit rng))
+    elements.push(Element { sprite, at, area, min_brightness, least_visibility, leeway })
   }
 
   elements
@@ -207,7 +208,8 @@ fn Panel.best_bounds(self, element: Element, places: [Place], index: Int, max_sh
         other == index or not share_a_pixel(there, place.bounds)
       }
 
-      if is_near and is_free and @is_readable(element, there, brightness) { allowed.push(there) }
+      if not (is_near and is_free and @is_on_ground(element, there)) { continue }
+      if @is_readable(element, there, brightness) { allowed.push(there) }
     }
   }
 
@@ -219,6 +221,15 @@ fn Panel.best_bounds(self, element: Element, places: [Place], index: Int, max_sh
   allowed[0]
 }
 
+fn Panel.is_on_ground(self, element: Element, bounds: Rect) -> Bool {
+  given = @behind(Rect { ..bounds, x: element.at.x, y: element.at.y })
+  is_plainly_on_ground(@behind(bounds), given, element.leeway)
+}
+
+fn Panel.behind(self, bounds: Rect) -> List<u8> {
+  @subpixels_where((x, y) => covers(bounds, x, y)).map(at => @background.levels[at])
+}
+
 fn Panel.is_readable(self, element: Element, bounds: Rect, brightness: Int) -> Bool {
   given = @visibilities(element.sprite, Rect { ..bounds, x: element.at.x, y: element.at.y }, 100)
   now = @visibilities(element.sprite, bounds, brightness)
@@ -226,7 +237,7 @@ fn Panel.is_readable(self, element: Element, bounds: Rect, brightness: Int) -> B
 }
 
 fn Panel.visibilities(self, sprite: Sprite, bounds: Rect, brightness: Int) -> List<Int> {
-  behind = @subpixels_where((x, y) => covers(bounds, x, y)).map(at => @background.levels[at])
+  behind = @behind(bounds)
   shown = List.filled_by(behind.size, at => {
     plain_level(sprite.colors.levels[at], brightness, sprite.opacities.levels[at], behind[at])
   })

@@ -21,8 +21,8 @@ fn dot(color: Color) -> Element {
 }
 
 // A white dot that was given at x = 0, and is now at x = 1.
-fn moved_dot(background: Picture) -> Guard {
-  var guard = Guard.new(background, [dot(white)])
+fn moved_dot(background: Picture, leeway: u8 = 32) -> Guard {
+  var guard = Guard.new(background, [Element { ..dot(white), leeway }])
   guard.advance(1000)
   _ = guard.rebalance()
   expect guard.places()[0].bounds.x == 1
@@ -161,7 +161,7 @@ test "an empty element at the screen's edge takes only a sprite of its own shape
 }
 
 test "a sprite that would vanish where the dot has moved to is refused" {
-  expect_refused(moved_dot(row([gray(0), green])), 0, solid(green), :unreadable)
+  expect_refused(moved_dot(row([gray(0), green]), leeway: 255), 0, solid(green), :unreadable)
 }
 
 test "a sprite that would be too faint at the dot's brightness is refused" {
