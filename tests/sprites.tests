@@ -171,6 +171,28 @@ test "a sprite that would be too faint at the dot's brightness is refused" {
   expect guard.set_sprite(0, solid(gray(79))) == rect(2, 2, 1, 1)
 }
 
+test "a sprite that would be too faint brightens the dot just enough, and the next doesn't dim it" {
+  var guard = dimmed_dot()
+  expect guard.screen().color_at(2, 2) == gray(153)
+  for (color, shown) in [(gray(70), gray(48)), (white, gray(174))] {
+    expect guard.set_sprite(0, solid(color)) == rect(2, 2, 1, 1)
+    expect guard.places()[0].brightness == 68 and guard.screen().color_at(2, 2) == shown
+  }
+}
+
+test "in a session the dot brightens at once, and that shows at the end" {
+  var guard = dimmed_dot()
+  guard.begin_session()
+  expect guard.set_sprite(0, solid(gray(70))) is none
+  expect guard.places()[0].brightness == 68 and guard.screen().color_at(2, 2) == gray(153)
+  guard.end_session()
+  expect guard.screen().color_at(2, 2) == gray(48)
+}
+
+test "a sprite that no brightness would make readable where the dot has moved to is refused" {
+  expect_refused(moved_dot(row([gray(0), gray(30)])), 0, solid(gray(60)), :unreadable)
+}
+
 test "with a least visibility of 0, no sprite is too faint" {
   var guard = dimmed_dot(least_visibility: 0)
   expect guard.set_sprite(0, solid(gray(5))) == rect(2, 2, 1, 1)
