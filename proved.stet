@@ -195,6 +195,28 @@ pub fn a_safe_change_is_never_refused(
   _ = guard.set_sprite(index, sprite)
 }
 
+// Nor can it be if its whole area is one plain color, however it has moved and dimmed.
+pub fn a_plain_area_never_refuses_a_change(
+  edit guard: Guard,
+  background: Picture,
+  elements: [Element],
+  index: Size,
+  sprite: Sprite,
+  plain: [u8; 3],
+) {
+  proved require guard.is_made_of(background, elements) and index < elements.size
+  proved require sprite.colors.bounds() == elements[index].sprite.colors.bounds()
+  proved require every spot: Subpixel {
+    if spot.is_in(elements[index].area) and background.has(spot) {
+      background.level(spot) == plain[spot.channel]
+    }
+  }
+
+  claim succeeds
+
+  _ = guard.set_sprite(index, sprite)
+}
+
 pub type Call =
   | advance(Frames)
   | rebalance(Policy)
