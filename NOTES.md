@@ -1,10 +1,7 @@
 # Notes
 
 ## Open questions
-- What should happen if a new sprite wouldn't be readable where its element has moved to, or as dim
-  as it has become? The ticket keeps the position and the brightness, and rule 8 forbids showing it
-  so. For now the change fails as `unreadable`, even in a session, and the old sprite stays. That can
-  leave a clock or a count out of date. The other choice is to start that element afresh.
+None.
 
 ## Rules that must always hold
 1. The wear totals are exactly what counting every frame would give.
@@ -12,7 +9,7 @@
 3. No two elements ever overlap.
 4. No element ever leaves its allowed area, or the screen.
 5. No element is ever dimmer than its minimum.
-6. Nothing moves while a customer is using the screen.
+6. While a customer is using the screen, nothing moves, and only the caller's drawing changes it.
 7. An element only moves to a place that spreads the wear better than staying would, going by
    the rounded wear that scores use.
 8. Every element is on its ground, and readable, after any calls. README.md defines those words.
@@ -27,6 +24,8 @@
 15. A change of sprite never alters the count of frames or any total. Later frames count what's then
     on the screen.
 16. A change of sprite that fails leaves the guard exactly as it was.
+17. A new sprite never moves or dims its element.
+18. A new sprite of the right size is never refused if the element's whole area is one plain color.
 
 ## Other rules that a user would notice
 - An element takes up its whole rectangle, clear pixels included. Rectangles may touch.
@@ -38,7 +37,7 @@
 - Brightness is a percentage of a sprite's levels, rounded up. It doesn't change the opacity.
 - An element dims only while its pixels are more worn than those just outside its area, and
   brightens again if those catch up. If its area is the whole screen, the screen's edge stands in.
-- A step of brightness, up or down, has its size halved, rounding down and perhaps to nothing, until
+- A rebalance halves a step of brightness, up or down, rounding down and perhaps to nothing, until
   the element is readable where it stands. A step down is halved until it also adds no contrast with
   the background that the element covers. So dark lettering on a light background stays as it is.
 - Only where a step ends has to be readable and on its ground. So an element may jump a thin stripe

@@ -214,7 +214,7 @@ few places to go,** or none, since one pixel of ink that matches it rules a plac
 
 `guard.set_sprite(index, sprite)` updates a clock or a count while the guard runs. The index is the
 element's position in the list that you gave, from 0. For a 200 x 80 element at 1920 x 1080, the call
-takes about 0.1 ms.
+takes about 0.1 ms, or up to 2 ms if the element has to brighten a long way.
 
 ```stet
 import kiosk/burnguard { Color, Element, Guard, Picture, Point, Rect, Sprite }
@@ -246,10 +246,13 @@ fn main() {
 
 That prints `redraw 200 x 80`.
 
-- The element keeps its position, brightness, name and limits. From then on, it's treated as though
-  it had been given with the new sprite. The other elements, the frames and the totals don't change.
-- Outside a session, the new sprite shows at once. In a session the screen stays as it is, and the
-  latest sprite appears at `end_session`. So send the whole screen then, even if you drew nothing.
+- The element keeps its position, name and limits. From then on, it's treated as though it had been
+  given with the new sprite. The other elements, the frames and the totals don't change.
+- A new sprite never dims its element. If it wouldn't be readable, the element brightens to the
+  lowest whole percentage at which it is. No policy's step limits that.
+- Outside a session, the new sprite shows at once. In a session `places()` has any new brightness at
+  once, but the screen stays as it is, and the latest sprite appears at `end_session`. So send the
+  whole screen then, even if you drew nothing.
 - The call returns the element's rectangle, or none if no pixel of the screen changed.
 
 It fails with a `SpriteError`, and changes nothing, in these cases:
@@ -258,13 +261,16 @@ It fails with a `SpriteError`, and changes nothing, in these cases:
 |-|-|
 | `no_such_element` | The index isn't in the list. |
 | `wrong_size` | The sprite's width or height isn't the old one's. |
-| `unreadable` | With this sprite, the element wouldn't be readable where it has moved to, or as dim as it has become. That's tested in a session too. |
+| `unreadable` | With this sprite, the element wouldn't be readable where it stands, at any brightness from its present one up to 100. That's tested in a session too. |
 
-**So a sprite that's accepted today may be refused tomorrow.** On black, an element that has dimmed
-to 60% refuses a gray of 70, which would show as 42. If a change must never be refused for that, give
-the element a `least_visibility` of 0, and keep it legible by your choice of its area and minimum.
-Otherwise save and restore with the new sprite, which starts that element afresh and ends any session.
-Trying again after a later `rebalance` may never work, since that goes by the old sprite.
+**A sprite can still be refused if its element has moved onto a different background,** even within
+its leeway. A dot that was given on black, and has moved onto gray 30, refuses gray 60, which would
+stand out by only 30. Trying again after a later `rebalance` may never work, since that goes by the
+old sprite. You can save and restore with the new sprite, which starts that element afresh and ends
+any session.
+
+**To avoid that, give the element an area that's all one plain color.** A sprite of the right size
+is then never refused. Nor is it with a `least_visibility` of 0, though it may then be hard to see.
 
 ## Limits
 
@@ -310,7 +316,7 @@ sprite here is the latest one that was accepted.
 - Every element is [on its ground](#every-element-stays-on-its-ground). So one that's given on a
   plain color never covers a pixel that differs from that color by more than its leeway.
 - Only `rebalance` moves or dims an element. It reports every pixel that it changes, and keeps
-  within the policy's steps.
+  within the policy's steps. Only it and `set_sprite` brighten one.
 - Outside a session, `rebalance` gives each element in turn the best of the places that are free, in
   reach, on its ground and readable at its new brightness. It moves only if that's better than
   staying. The best place has the lowest sum, over its subpixels, of the glow that the element adds
@@ -324,11 +330,12 @@ sprite here is the latest one that was accepted.
 
 **New sprites**
 - `set_sprite` succeeds exactly when the element exists, and the sprite is of its size and would be
-  readable at its position and brightness. If it fails, the Guard is exactly as it was.
-- A sprite is never refused as unreadable if the element's `least_visibility` is 0, or if the element
-  is where you gave it and fully lit. Otherwise even a clock's next minute may be refused.
+  readable where it stands, at some brightness from its present one up to 100. The element takes the
+  lowest of those. If the call fails, the Guard is exactly as it was.
+- A sprite of the right size is never refused if the element's whole area is one plain color, if its
+  `least_visibility` is 0, or if it's where you gave it.
 - `set_sprite` replaces just that element's sprite, and no other call changes a sprite. It changes
-  no position, brightness, name, limit or total, nor the count of frames.
+  no position, name, limit or total, nor the count of frames or another element's brightness.
 - It returns none exactly when no pixel of the screen changed. Otherwise it returns the element's
   rectangle, and no pixel outside that changed.
 

@@ -10,7 +10,7 @@ pub module
 must not panic
 
 import ./src/choosing { choose_save, is_newest }
-import ./src/dimming { next_brightness, safe_brightness, wear_lead }
+import ./src/dimming { next_brightness, readable_brightness, safe_brightness, wear_lead }
 import ./src/geometry
 import ./src/ghost { render_ghost }
 import ./src/ground { Ground }
@@ -107,6 +107,9 @@ pub type Guard {
   claim @grounds.size == @sprites.size
     and every i, ground in @grounds { ground.is_for(@sprites[i], @background) }
 
+  // Each element was given inside its area.
+  claim every i, ground in @grounds { @places()[i].area.contains(ground.site.given) }
+
   // Every element is readable, where it is and as bright as it is.
   claim are_readable(@inks, @places())
 
@@ -136,11 +139,13 @@ pub type Guard {
 
   // Nothing moves or dims while a customer is using the screen.
   claim every method {
-    if old @is_in_session { @places() == (old self).places() }
+    if old @is_in_session { has_only_brightened(@places(), (old self).places()) }
   }
 
-  // Only `rebalance` moves or dims an element, so its rules cover every step.
-  claim every method except [rebalance] { @places() == (old self).places() }
+  // Only `rebalance` moves or dims an element, and only `set_sprite` also brightens one. So their
+  // rules cover every step.
+  claim every method except [rebalance] { has_only_brightened(@places(), (old self).places()) }
+  claim every method except [rebalance, set_sprite] { @places() == (old self).places() }
 
   // Only the caller can begin a session, end one, or change the screen during one.
   claim every method except [begin_session] {
@@ -290,7 +295,7 @@ fn assemble(
 ) -> Guard {
   proved require counted.screen == background and are_inks_of(inks, background, elements)
   proved require is_layout_of(placed, background, elements) and are_readable(inks, placed.places)
-  proved require are_grounds_of(grounds, background, elements)
+  proved require can_start(background, elements) and are_grounds_of(grounds, background, elements)
   proved require are_on_ground(grounds, placed.places)
   claim result.is_made_of(background, elements) and not result.is_in_session
   claim result.places() == placed.places and result.ledger.has_same_wear(old counted)
@@ -522,16 +527,22 @@ pub SpriteError is Shown {
     match self {
       :no_such_element => "there's no element at that position in the list"
       :wrong_size => "the new sprite isn't the same width and height as the old one"
-      :unreadable => "the new sprite wouldn't be readable at the element's position and brightness"
+      :unreadable =>
+        "the new sprite wouldn't be readable where the element is, even if it brightened"
     }
   }
 }
 
 // Gives the element at that position in the list a new sprite of the same size. It stays where it
-// is, and as bright. Returns its rectangle, or none if no pixel of the screen changed. During a
-// session none does, and the sprite appears when the session ends.
+// is, and brightens only as far as it has to, to be readable. Returns its rectangle, or none if no
+// pixel of the screen changed. During a session none does, and the sprite appears at its end.
 pub fn Guard.set_sprite(edit self, index: Int, take graphic: Sprite) -> Rect? fails SpriteError {
-  claim succeeds == (old self).can_take(index, graphic)
+  claim succeeds == any brightness: Percent { (old self).can_take(index, graphic, brightness) }
+  claim every brightness: Percent {
+    if (old self).can_take(index, graphic, brightness) { @places()[index].brightness <= brightness }
+  }
+
+  claim every i, was in (old self).places() { i == index or @places()[i] == was }
   claim if fails { identical(self, old self) }
   claim if succeeds { @sprites == (old @sprites).with_item_at(index, graphic) }
   claim every i, ink in @inks {
@@ -546,14 +557,15 @@ pub fn Guard.set_sprite(edit self, index: Int, take graphic: Sprite) -> Rect? fa
     part == @places()[index].bounds and is_same_outside([part], @screen(), (old self).screen())
   }
 
-  Place { bounds, brightness, .. } = @layout.places.get(index) else fail :no_such_element
-  corner = bounds.corner()
+  place = @layout.places.get(index) else fail :no_such_element
+  (bounds, corner) = (place.bounds, place.bounds.corner())
   if graphic.bounds_at(corner) != bounds { fail :wrong_size }
 
   // The element may have moved or dimmed in a way that only suited the old sprite.
   ink = @inks[index].with_sprite(graphic, @background)
-  if not ink.is_readable(graphic, @background, corner, brightness) { fail :unreadable }
+  brightness = readable_brightness(graphic, ink, place, @background) else fail :unreadable
 
+  @layout.set_brightness(index, brightness)
   @sprites[index] = graphic
   @inks[index] = ink
   if @is_in_session { return none }
@@ -649,13 +661,15 @@ pub spec fn Guard.is_made_of(self, background: Picture, elements: [Element]) -> 
     }
 }
 
-// There's such an element, of the sprite's size, and it would be readable just as it stands.
-spec fn Guard.can_take(self, index: Int, graphic: Sprite) -> Bool {
+// There's such an element, of the sprite's size, and it would be readable where it stands at that
+// brightness, which is no less than it has.
+spec fn Guard.can_take(self, index: Int, graphic: Sprite, brightness: Percent) -> Bool {
   place = @places().get(index) else return false
   ink = @inks.get(index) else return false
   corner = place.bounds.corner()
   graphic.bounds_at(corner) == place.bounds
-    and Design { ..ink.design, sprite: graphic }.is_readable(corner, place.brightness)
+    and brightness >= place.brightness
+    and Design { ..ink.design, sprite: graphic }.is_readable(corner, brightness)
 }
 
 spec fn Element.design(self, background: Picture) -> Design {
@@ -807,5 +821,12 @@ spec fn can_start(background: Picture, elements: [Element]) -> Bool {
 spec fn has_same_limits(after: [Place], before: [Place]) -> Bool {
   after.size == before.size and every index, place in before {
     after[index].area == place.area and after[index].min_brightness == place.min_brightness
+  }
+}
+
+// No element has moved or dimmed.
+spec fn has_only_brightened(after: [Place], before: [Place]) -> Bool {
+  after.size == before.size and every index, place in before {
+    after[index].bounds == place.bounds and after[index].brightness >= place.brightness
   }
 }

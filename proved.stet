@@ -8,6 +8,7 @@ import ./burnguard {
 import ./src/envelope { a_changed_byte_shows, a_new_length_shows }
 import ./src/plain_visibility { Design, visibility }
 import ./src/saving { decode }
+import ./src/sprite { painted_level }
 
 pub proof fn no_pixel_has_two_elements(guard: Guard, x: Int, y: Int) {
   claim every i, first in guard.places() {
@@ -122,6 +123,12 @@ proof fn visibility_is_what_the_screen_shows(
         == visibility(sprite, background, place.bounds.corner(), place.brightness, x, y)
     }
   }
+
+  prove every spot: Subpixel {
+    if spot.is_in(place.bounds) {
+      guard.screen().level(spot) == painted_level(sprite, place, spot, background.level(spot))
+    }
+  }
 }
 
 spec fn stands_out_by(screen: Picture, background: Picture, corner: Point, x: Int, y: Int) -> Int {
@@ -176,8 +183,7 @@ pub fn a_new_sprite_is_as_though_given(
   elements[index].sprite = sprite
 }
 
-// A clock can't be left out of date if it may fade away, or if it's still where it was given and
-// fully lit.
+// A clock can't be left out of date if it may fade away, or if it's where it was given.
 pub fn a_safe_change_is_never_refused(
   edit guard: Guard,
   background: Picture,
@@ -188,8 +194,7 @@ pub fn a_safe_change_is_never_refused(
   proved require guard.is_made_of(background, elements) and index < elements.size
   proved require sprite.colors.bounds() == elements[index].sprite.colors.bounds()
   proved require elements[index].least_visibility == 0
-    or (guard.places()[index].bounds.corner() == elements[index].at
-      and guard.places()[index].brightness == 100)
+    or guard.places()[index].bounds.corner() == elements[index].at
   claim succeeds
 
   _ = guard.set_sprite(index, sprite)
@@ -214,7 +219,30 @@ pub fn a_plain_area_never_refuses_a_change(
 
   claim succeeds
 
+  // Fully lit, it looks just as it would where it was given.
+  spec Element { at: start, least_visibility, .. } = elements[index]
+  spec design = Design { sprite, background, start, least_visibility }
+  spec corner = guard.places()[index].bounds.corner()
+  prove every x: Int, y: Int {
+    if sprite.colors.bounds().has_pixel(x, y) {
+      visibility(sprite, background, corner, 100, x, y) == design.given_visibility(x, y)
+    }
+  } by {
+    the_same_background_looks_the_same(design, corner, x, y)
+  }
+
+  prove design.is_readable(corner, 100)
   _ = guard.set_sprite(index, sprite)
+}
+
+proof fn the_same_background_looks_the_same(design: Design, corner: Point, x: Int, y: Int) {
+  require every channel in 0..3 {
+    design.background.level(Subpixel { x: corner.x + x, y: corner.y + y, channel })
+      == design.background.level(Subpixel { x: design.start.x + x, y: design.start.y + y, channel })
+  }
+
+  claim visibility(design.sprite, design.background, corner, 100, x, y)
+    == design.given_visibility(x, y)
 }
 
 pub type Call =

@@ -70,6 +70,35 @@ pub fn safe_brightness(
   place.brightness
 }
 
+// The lowest brightness, from the element's present one up, at which it's readable where it stands.
+// Each is tried in turn, since on a light background a brighter element may be harder to see.
+pub fn readable_brightness(
+  sprite: Sprite,
+  ink: Ink,
+  place: Place,
+  background: Picture,
+) -> Percent? {
+  proved require place.bounds == sprite.bounds_at(place.bounds.corner())
+  proved require background.bounds().contains(place.bounds)
+  proved require ink.is_for(sprite, background)
+  claim if result is some(found) {
+    found >= place.brightness and ink.design.is_readable(place.bounds.corner(), found)
+  }
+
+  claim every brightness: Percent {
+    if brightness >= place.brightness
+        and ink.design.is_readable(place.bounds.corner(), brightness) {
+      result is some(found) and found <= brightness
+    }
+  }
+
+  for brightness in place.brightness..=100 {
+    if ink.is_readable(sprite, background, place.bounds.corner(), brightness) { return brightness }
+  }
+
+  none
+}
+
 // How far an element's glow is from that of the background that it covers, as a sum of squares.
 fn contrast(sprite: Sprite, place: Place, background: Picture) -> i128 {
   proved require place.bounds == sprite.bounds_at(place.bounds.corner())

@@ -33,7 +33,7 @@ test "a kiosk keeps every rule, whatever happens to it" (seed: u32, steps: List<
   var shown = welcome_screen(background, elements, guard.places())
   var counted = List.filled(shown.size, 0)
   for step in steps {
-    before = copy guard.places()
+    var before = copy guard.places()
     if step is :wait | :wait_and_rebalance {
       frames = rng.below(4)
       guard.advance(frames)
@@ -69,6 +69,9 @@ test "a kiosk keeps every rule, whatever happens to it" (seed: u32, steps: List<
       :change_sprite => {
         index = rng.below(elements.size)
         part = change_sprite(edit guard, edit elements, index, edit rng)
+
+        // It may have brightened, and tests/rebalance.tests checks how far.
+        before[index].brightness = max(before[index].brightness, guard.places()[index].brightness)
         shows = not has_customer and welcome_screen(background, elements, before) != shown
         expect part == if shows { before[index].bounds } else { none }
         expect guard.places() == before

@@ -44,7 +44,7 @@ fn wait_and_rebalance(edit guard: Guard, background: Picture, elements: [Element
   expect guard.places() == places
 }
 
-test "a new sprite is taken if it's readable, and then treated as given" (
+test "a new sprite is taken at the lowest readable brightness, and then treated as given" (
   seed: u32,
   is_flat: Bool,
 ) {
@@ -56,16 +56,20 @@ test "a new sprite is taken if it's readable, and then treated as given" (
   var guard = Guard.new(background, elements)
   for _ in 0..6 {
     if rng.below(2) == 0 { guard.begin_session() }
-    (history, places) = (guard.history(), copy guard.places())
+    history = guard.history()
+    var places = copy guard.places()
     panel = Panel { background, totals: history.totals }
-    for index, place in places {
+    for index, edit place in places {
       changed = Element {
         ..elements[index],
         sprite: another_sprite(edit rng, elements[index].sprite),
       }
 
-      if panel.is_readable(changed, place.bounds, place.brightness) {
+      brighter = List.filled_by(101 - place.brightness, step => place.brightness + step)
+      if brighter.first_where(tried => panel.is_readable(changed, place.bounds, tried))
+          is some(lowest) {
         _ = guard.set_sprite(index, changed.sprite)
+        place.brightness = lowest
         elements[index] = changed
       } else {
         expect guard.set_sprite(index, changed.sprite) fails :unreadable

@@ -164,11 +164,16 @@ test "a sprite that would vanish where the dot has moved to is refused" {
   expect_refused(moved_dot(row([gray(0), green]), leeway: 255), 0, solid(green), :unreadable)
 }
 
-test "a sprite that would be too faint at the dot's brightness is refused" {
-  // At 60%, these show as 47 and 48.
+test "a dot brightens only for a sprite that would be too faint, and all the way if need be" {
+  // At 60%, the first two show as 48 and 47.
+  (level, brightness) = each((u8(79), 60), (u8(78), 61), (u8(48), 98))
   var guard = dimmed_dot()
-  expect_refused(guard, 0, solid(gray(78)), :unreadable)
-  expect guard.set_sprite(0, solid(gray(79))) == rect(2, 2, 1, 1)
+  expect guard.set_sprite(0, solid(gray(level))) == rect(2, 2, 1, 1)
+  expect guard.places()[0].brightness == brightness and guard.screen().color_at(2, 2) == gray(48)
+
+  var strict = dimmed_dot(least_visibility: 100)
+  _ = strict.set_sprite(0, solid(gray(100)))
+  expect strict.places()[0].brightness == 100
 }
 
 test "a sprite that would be too faint brightens the dot just enough, and the next doesn't dim it" {
@@ -193,9 +198,21 @@ test "a sprite that no brightness would make readable where the dot has moved to
   expect_refused(moved_dot(row([gray(0), gray(30)])), 0, solid(gray(60)), :unreadable)
 }
 
+test "an element brightens to where it's readable, though fully lit it wouldn't be" {
+  bar = Element { ..dot(white), sprite: solid(white, 2), min_brightness: 60, least_visibility: 80 }
+  var guard = Guard.new(row([gray(0), gray(0), white, gray(0)]), [Element { ..bar, leeway: 255 }])
+  guard.advance(1000)
+  _ = guard.rebalance(sudden)
+
+  // The gray pixel needs at least 61% on black, and the white one at most 68% on white.
+  expect guard.set_sprite(0, Sprite.opaque(row([gray(130), white]))) == rect(1, 0, 2, 1)
+  expect guard.places()[0].brightness == 61
+}
+
 test "with a least visibility of 0, no sprite is too faint" {
   var guard = dimmed_dot(least_visibility: 0)
   expect guard.set_sprite(0, solid(gray(5))) == rect(2, 2, 1, 1)
+  expect guard.places()[0].brightness == 60
 }
 
 test "a new sprite need only be as visible as it would be where the element was given" {
@@ -210,4 +227,31 @@ test "a wholly clear sprite hides a dimmed dot, and its own brings it back" {
   expect guard.screen() == black(5, 5)
   expect guard.set_sprite(0, solid(white)) == rect(2, 2, 1, 1)
   expect guard.screen() == dimmed_dot().screen()
+}
+
+// A ring of that radius, which fades over two pixels on each side.
+fn soft_ring(radius: F64) -> Sprite {
+  var bytes = List<u8>()
+  for at in 0..12 * 12 {
+    distance = ((F64(at % 12) - 5.5).powi(2) + (F64(at / 12) - 5.5).powi(2)).sqrt()
+    opacity = (255.0 - 127.0 * (distance - radius).abs()).to_int_clamped(0, 255)
+    bytes.extend([255, 255, 255, u8(opacity)])
+  }
+
+  Sprite.from_rgba(12, 12, bytes)
+}
+
+test "a soft-edged icon on plain gray takes a new shape every hour for a year, and still dims" {
+  set_time_limit(120s)
+  page = Picture.filled(24, 24, gray(100))
+  shapes = List.filled_by(10, index => soft_ring(F64(index) * 0.45))
+  icon = Element { sprite: shapes[0], at: point(6, 6), area: page.bounds(), min_brightness: 60 }
+  var guard = Guard.new(page, [icon])
+  for hour in 1..=8760 {
+    guard.advance(216_000)
+    _ = guard.rebalance()
+    expect guard.set_sprite(0, shapes[hour % 10]) == guard.places()[0].bounds
+  }
+
+  expect guard.places()[0].brightness < 90
 }
