@@ -229,6 +229,27 @@ test "a wholly clear sprite hides a dimmed dot, and its own brings it back" {
   expect guard.screen() == dimmed_dot().screen()
 }
 
+test "a rebalance leaves a dimmed dot as it is while it's clear" {
+  var guard = dimmed_dot()
+  _ = guard.set_sprite(0, Sprite.from_rgba(1, 1, [0, 0, 0, 0]))
+  expect guard.rebalance(sudden).is_empty() and guard.places()[0].brightness == 60
+  _ = guard.set_sprite(0, solid(white))
+  expect guard.screen().color_at(2, 2) == gray(153)
+}
+
+test "a blinking dot dims all the way, though every other rebalance finds it clear" {
+  faces = [solid(white), Sprite.from_rgba(1, 1, [255, 255, 255, 0])]
+  pinned = Element { sprite: faces[0], at: point(2, 2), area: rect(2, 2, 1, 1), min_brightness: 60 }
+  var guard = Guard.new(black(5, 5), [pinned])
+  for hour in 0..2000 {
+    _ = guard.set_sprite(0, faces[hour % 2])
+    guard.advance(216_000)
+    _ = guard.rebalance()
+  }
+
+  expect guard.places()[0].brightness == 60
+}
+
 // A ring of that radius, which fades over two pixels on each side.
 fn soft_ring(radius: F64) -> Sprite {
   var bytes = List<u8>()
