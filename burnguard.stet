@@ -147,6 +147,13 @@ pub type Guard {
   claim every method except [rebalance] { has_only_brightened(@places(), (old self).places()) }
   claim every method except [rebalance, set_sprite] { @places() == (old self).places() }
 
+  // A wholly clear element waits just as it is for its next sprite, which nothing can foresee.
+  claim every method except [set_sprite] {
+    every i, graphic in @sprites {
+      if graphic.is_clear() { @places()[i] == (old self).places()[i] }
+    }
+  }
+
   // Only the caller can begin a session, end one, or change the screen during one.
   claim every method except [begin_session] {
     if @is_in_session { old @is_in_session }

@@ -49,6 +49,15 @@ pub fn Sprite.opaque(take colors: Picture) -> Sprite {
 
 pub fn Sprite.bounds_at(self, corner: Point) -> Rect { @colors.bounds().moved_to(corner) }
 
+// Whether nothing of it can show, as is true of an empty one too.
+pub fn Sprite.is_clear(self) -> Bool {
+  claim result == every spot: Subpixel {
+    if @opacities.has(spot) { @opacities.level(spot) == 0 }
+  }
+
+  @opacities.levels.all(opacity => opacity == 0)
+}
+
 // It rounds up, so that not even rounding takes a pixel below its element's minimum.
 pub fn dimmed(level: u8, brightness: Percent) -> u8 {
   claim result <= level and Int(result) * 100 >= Int(level) * brightness
