@@ -26,6 +26,7 @@ None.
 16. A change of sprite that fails leaves the guard exactly as it was.
 17. A new sprite never moves or dims its element.
 18. A new sprite of the right size is never refused if the element's whole area is one plain color.
+19. A rebalance leaves a wholly clear element exactly as it is. An empty sprite counts as clear.
 
 ## Other rules that a user would notice
 - An element takes up its whole rectangle, clear pixels included. Rectangles may touch.

@@ -272,6 +272,11 @@ any session.
 **To avoid that, give the element an area that's all one plain color.** A sprite of the right size
 is then never refused. Nor is it with a `least_visibility` of 0, though it may then be hard to see.
 
+**Rebalance while a blinking element is lit.** If you blink one by swapping in a wholly clear sprite,
+`rebalance` leaves it exactly as it is while it's clear, since it can't know what will be shown next.
+So one that's clear at every rebalance never moves or dims. Only a sprite whose every opacity is 0
+counts as clear, and not one that's painted in the page's color.
+
 ## Limits
 
 - Places are compared on rounded wear. So after a year, an element may move to one that's more worn,
@@ -317,6 +322,7 @@ sprite here is the latest one that was accepted.
   plain color never covers a pixel that differs from that color by more than its leeway.
 - Only `rebalance` moves or dims an element. It reports every pixel that it changes, and keeps
   within the policy's steps. Only it and `set_sprite` brighten one.
+- `rebalance` leaves a wholly clear element exactly as it is, in position and brightness.
 - Outside a session, `rebalance` gives each element in turn the best of the places that are free, in
   reach, on its ground and readable at its new brightness. It moves only if that's better than
   staying. The best place has the lowest sum, over its subpixels, of the glow that the element adds

@@ -20,7 +20,7 @@ import ./src/ledger { Ledger, changes_add_up, max_frames, wear_from }
 import ./src/picture { already_shows }
 import ./src/placing { carried_place, pair_off, resolve_overlaps }
 import ./src/plain_ground { Site }
-import ./src/plain_score { Trial }
+import ./src/plain_score { Trial, a_clear_sprite_scores_nothing }
 import ./src/plain_visibility { Design }
 import ./src/saving { Save, SavedElement, decode, encode }
 import ./src/shifting { best_corner, is_near }
@@ -384,7 +384,7 @@ pub fn Guard.advance(edit self, frames: Frames) fails TooManyFrames {
 
 // Adjusts each element's brightness, and moves it to the nearby place that spreads the wear best,
 // while keeping it readable and on its ground. Returns the parts of the screen that it redrew.
-// During a session it does nothing.
+// It leaves a wholly clear element as it is, and during a session it does nothing.
 pub fn Guard.rebalance(edit self, policy: Policy = Policy {}) -> List<Rect> {
   claim if old @is_in_session { result.is_empty() and identical(self, old self) }
   claim is_same_outside(result, @screen(), (old self).screen())
@@ -415,7 +415,7 @@ pub fn Guard.rebalance(edit self, policy: Policy = Policy {}) -> List<Rect> {
     invariant are_readable(@inks, @layout.places) and are_on_ground(@grounds, @layout.places)
     invariant every i, was in (old self).places() {
       now = @layout.places[i]
-      if i < index {
+      if i < index and not @sprites[i].is_clear() {
         is_good_step(was, now, @sprites[i], @background, @ledger, policy)
       } else {
         now == was
@@ -494,6 +494,7 @@ fn dim_and_move(
   proved require ground.is_for(graphic, background)
   proved require ground.site.is_ground(placed.places[index].bounds)
   claim placed.differs_only_at(index, old placed)
+  claim if graphic.is_clear() { placed.places == (old placed).places }
   claim is_readable(ink, placed.places[index])
     and ground.site.is_ground(placed.places[index].bounds)
   claim is_good_step(
@@ -518,6 +519,20 @@ fn dim_and_move(
   )
 
   before = placed.places[index]
+
+  // It would seem unworn, and so brighten, though its lit sprite may be back in a moment.
+  if graphic.is_clear() {
+    spec trial = Trial {
+      ledger: counted,
+      background,
+      sprite: graphic,
+      brightness: before.brightness,
+    }
+
+    proof a_clear_sprite_scores_nothing(trial)
+    return
+  }
+
   lead = wear_lead(counted, graphic, before)
   wanted = next_brightness(before, lead, policy.full_dim_lead, policy.max_dim_step)
   placed.set_brightness(index, safe_brightness(wanted, graphic, ink, before, background))

@@ -69,3 +69,14 @@ pub proof fn clear_ends_add_nothing(trial: Trial, corner: Point, y: Int, first: 
       == range_list(0, inside).sum(i => trial.subpixel_score(corner, y, first + i))
   }
 }
+
+pub proof fn a_clear_sprite_scores_nothing(trial: Trial) {
+  require trial.sprite.is_clear()
+  claim every corner: Point { trial.score(corner) == 0 }
+
+  prove every corner: Point {
+    every y in 0..trial.sprite.colors.height { trial.row_score(corner, y) == 0 }
+  } by {
+    clear_ends_add_nothing(trial, corner, y, 0, 0)
+  }
+}

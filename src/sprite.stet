@@ -2,7 +2,9 @@
 
 import ./geometry { Pixels, Point, Rect }
 import ./layout { Percent, Place }
-import ./picture { Color, Picture, Subpixel, WrongByteCount, channels, run_is_contiguous }
+import ./picture {
+  Color, Picture, Subpixel, WrongByteCount, channels, run_is_contiguous, subpixel_at,
+}
 
 // A pixel's opacity is repeated for each channel, so that loops can treat all subpixels alike.
 pub type Sprite { pub readonly colors: Picture, pub readonly opacities: Picture }
@@ -53,6 +55,11 @@ pub fn Sprite.bounds_at(self, corner: Point) -> Rect { @colors.bounds().moved_to
 pub fn Sprite.is_clear(self) -> Bool {
   claim result == every spot: Subpixel {
     if @opacities.has(spot) { @opacities.level(spot) == 0 }
+  }
+
+  prove every at, opacity in @opacities.levels {
+    spot = subpixel_at(@opacities, at)
+    @opacities.has(spot) and @opacities.level(spot) == opacity
   }
 
   @opacities.levels.all(opacity => opacity == 0)

@@ -36,6 +36,7 @@ fn wait_and_rebalance(edit guard: Guard, background: Picture, elements: [Element
   panel = Panel { background, totals: guard.history().totals }
   var places = copy guard.places()
   for index, element in elements {
+    if element.sprite.opacities.levels.sum(opacity => Int(opacity)) == 0 { continue }
     places[index].brightness = panel.next_brightness(element, places[index], policy)
     places[index].bounds = panel.best_bounds(element, places, index, policy.max_shift)
   }

@@ -237,6 +237,13 @@ test "a rebalance leaves a dimmed dot as it is while it's clear" {
   expect guard.screen().color_at(2, 2) == gray(153)
 }
 
+test "a dot that's black, or all but clear, isn't left as it is" {
+  var guard = dimmed_dot()
+  _ = guard.set_sprite(0, Sprite.from_rgba(1, 1, [0, 0, 0, each(u8(1), u8(255))]))
+  _ = guard.rebalance(sudden)
+  expect guard.places()[0].brightness == 100
+}
+
 test "a blinking dot dims all the way, though every other rebalance finds it clear" {
   faces = [solid(white), Sprite.from_rgba(1, 1, [255, 255, 255, 0])]
   pinned = Element { sprite: faces[0], at: point(2, 2), area: rect(2, 2, 1, 1), min_brightness: 60 }
