@@ -40,5 +40,18 @@ printf torn | tee wear0.save > wear1.save
 if ./example; then echo "it started with no usable save"; exit 1; fi
 [ "$(cat wear0.save wear1.save)" = torntorn ]
 
+# The first run writes slots 0, 1 and 0, and then the newer file can be neither read nor written.
+rm wear0.save wear1.save
+expect_output "first start"
+cp wear0.save good0
+cp wear1.save good1
+rm wear0.save
+mkdir wear0.save
+unread="slot 0 can't be read: \"wear0.save\": it's a folder"
+unwritten="slot 0 can't be written: \"wear0.save\": it's a folder"
+expect_output "$unread" "slot 1: 432000 frames, carried on [true]" \
+  "$unwritten" "$unwritten" "$unwritten"
+cmp good1 wear1.save
+
 build_example 3
 expect_output "redraw 200 x 80"
