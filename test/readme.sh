@@ -53,5 +53,65 @@ expect_output "$unread" "slot 1: 432000 frames, carried on [true]" \
   "$unwritten" "$unwritten" "$unwritten"
 cmp good1 wear1.save
 
+put_file() {
+  case $2 in
+    good) cp "../good$1" "wear$1.save" ;;
+    torn) printf torn > "wear$1.save" ;;
+    folder) mkdir "wear$1.save" ;;
+    link) ln -s "unmounted/wear$1.save" "wear$1.save" ;;
+  esac
+}
+
+# A file that's replaced gets a new inode, even if its bytes are the same.
+list_files() { ls -AliR; cksum wear*.save 2> /dev/null || true; }
+
+# Runs the example, and expects so many lines to match each pattern.
+expect_lines() {
+  output=$(../example) || return 1
+  while [ $# -gt 0 ]; do
+    [ "$(echo "$output" | grep -c "$2")" = "$1" ] || return 1
+    shift 2
+  done
+}
+
+# Given the good slot, its frames and the state of the other file.
+carries_on() {
+  case $3 in
+    folder | link)
+      before=$(list_files)
+      expect_lines 1 "^slot $1: $2 frames" 1 "^slot $((1 - $1)) can't be read" \
+        3 "^slot $((1 - $1)) can't be written" && [ "$(list_files)" = "$before" ] ;;
+    *)
+      expect_lines 1 "^slot $1: $2 frames" 0 "can't" \
+        && expect_lines 1 "^slot $((1 - $1)): $(($2 + 648000)) frames" ;;
+  esac
+}
+
+# Whatever state the files are in, one good save is enough, and wear is never silently forgotten.
+starts_as_it_should() {
+  case $1-$2 in
+    missing-missing) expect_lines 1 "first start" ;;
+    good-*) carries_on 0 648000 "$2" ;;
+    *-good) carries_on 1 432000 "$1" ;;
+    *)
+      before=$(list_files)
+      ! ../example > /dev/null 2>&1 && [ "$(list_files)" = "$before" ] ;;
+  esac
+}
+
+states="missing good torn folder link"
+wrong=
+for first in $states; do
+  for second in $states; do
+    mkdir "$first-$second"
+    cd "$first-$second"
+    put_file 0 "$first"
+    put_file 1 "$second"
+    starts_as_it_should "$first" "$second" || wrong="$wrong $first-$second"
+    cd ..
+  done
+done
+[ -z "$wrong" ] || { echo "wrong with these files:$wrong"; exit 1; }
+
 build_example 3
 expect_output "redraw 200 x 80"
