@@ -78,16 +78,34 @@ import kiosk/burnguard { Color, Element, Guard, Picture, Point, Rect, Sprite }
 
 fn save_file(slot: Int) -> Path { "wear{slot}.save" }
 
+// Returns none only if there's no such file. A broken link isn't a first start, so that fails.
+fn read_save(slot: Int) -> List<u8>? {
+  if io.exists(save_file(slot)) { io.read(save_file(slot)) } else { none }
+}
+
 // Returns the guard, and the slot that's safe to write next.
 fn start_guard(background: Picture, elements: [Element]) -> (Guard, Int) {
-  slots = [0, 1].filter(slot => io.exists(save_file(slot)))
-  if slots.is_empty() {
+  var slots = List<Int>(), saves = List<List<u8>>(), has_unread_file = false
+  for slot in [0, 1] {
+    found = read_save(slot) catch reason {
+      Console.print("slot {slot} can't be read: {reason}")
+      has_unread_file = true
+      continue
+    }
+
+    if found is some(bytes) {
+      slots.push(slot)
+      saves.push(bytes)
+    }
+  }
+
+  if saves.is_empty() and not has_unread_file {
     Console.print("first start")
     return (Guard.new(background, elements), 0)
   }
 
-  // If there are files but none is usable, this fails with the reasons, and nothing is written.
-  restored = Guard.restore(background, elements, slots.map(slot => io.read(save_file(slot))))
+  // If there are files but none is usable, this fails, and nothing is written.
+  restored = Guard.restore(background, elements, saves)
   for refusal in restored.refusals {
     Console.print("slot {slots[refusal.index]} is {refusal.reason}")
   }
@@ -114,13 +132,20 @@ fn main() {
     _ = guard.rebalance()
 
     // Only change slots once the file is safely on the disk, as it is when io.save returns.
-    io.save(save_file(slot), guard.save())
+    io.save(save_file(slot), guard.save()) catch reason {
+      Console.print("slot {slot} can't be written: {reason}")
+      continue
+    }
+
     slot = 1 - slot
   }
 }
 ```
 
 That prints `first start`, and on its next run `slot 0: 648000 frames, carried on [true]`.
+It reports a file that can't be read, and carries on from the other. It reports a save that can't be
+written, and tries that same file next time, so as to spare the good one. **Act on that report,**
+since until the file is mended, each restart forgets the wear since the last good save.
 If your package.stet sets limits, add the line `may edit wear*.save` to them.
 
 **Choosing a save.** `restore` first checks the layout as you give it, just as `new` does. It then

@@ -47,8 +47,8 @@ cp wear0.save good0
 cp wear1.save good1
 rm wear0.save
 mkdir wear0.save
-unread="slot 0 can't be read: \"wear0.save\": it's a folder"
-unwritten="slot 0 can't be written: \"wear0.save\": it's a folder"
+unread="slot 0 can't be read: \"./wear0.save\": it's a folder"
+unwritten="slot 0 can't be written: \"./wear0.save\": it's a folder"
 expect_output "$unread" "slot 1: 432000 frames, carried on [true]" \
   "$unwritten" "$unwritten" "$unwritten"
 cmp good1 wear1.save
