@@ -411,6 +411,7 @@ pub fn Guard.rebalance(edit self, policy: Policy = Policy {}) -> List<Rect> {
 
   var parts = List<Rect>()
   for index in 0..@sprites.size {
+    // Guard's own rules about the places hold after each element's step.
     invariant has_places(@sprites, @layout.places)
     invariant are_readable(@inks, @layout.places) and are_on_ground(@grounds, @layout.places)
     invariant every i, was in (old self).places() {

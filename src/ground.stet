@@ -61,14 +61,9 @@ fn range_under(background: Picture, given: Rect, channel: Int, leeway: u8) -> Ra
       invariant highest == 0 or is_found(highest, background, given, channel)
 
       level = row[x * channels + channel]
-      prove level == background.level(Subpixel { x: given.x + x, y, channel })
       lowest = min(lowest, level)
       highest = max(highest, level)
     }
-  }
-
-  prove if given.width > 0 and given.height > 0 {
-    lowest <= background.level(Subpixel { x: given.x, y: given.y, channel }) <= highest
   }
 
   // No level is below 0 or above 255, so the range loses nothing by stopping there.

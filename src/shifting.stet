@@ -51,6 +51,8 @@ pub fn best_corner(
     corners.has(corner) == (layout.allows(index, corner) and is_near(corner, here, max_shift))
   }
 
+  // An element may always stay where it is.
+  prove layout.allows(index, here) and corners.has(here)
   if corners == [here] { return here }
 
   // allow(slow-guard): checking a corner costs next to nothing beside scoring it.
