@@ -4,7 +4,6 @@
 // Covering the page's bright pixels rests them, and so scores well. Without this, an element would
 // seek out the page's own text, and hide it.
 
-import arrays
 import ./geometry { Rect }
 import ./picture { Picture, Subpixel, channels, run_is_contiguous }
 import ./plain_ground { Site }
@@ -38,8 +37,10 @@ pub fn Ground.new(background: Picture, given: Rect, leeway: u8) -> Ground {
 
   claim result.site == site
 
-  ranges = arrays.map([0, 1, 2], channel => range_under(background, given, channel, leeway))
-  Ground { ranges, site: proof_only(site) }
+  red = range_under(background, given, 0, leeway)
+  green = range_under(background, given, 1, leeway)
+  blue = range_under(background, given, 2, leeway)
+  Ground { ranges: [red, green, blue], site: proof_only(site) }
 }
 
 fn range_under(background: Picture, given: Rect, channel: Int, leeway: u8) -> Range {
@@ -81,6 +82,9 @@ pub fn Ground.is_under(self, bounds: Rect, background: Picture) -> Bool {
   proved require background == @site.background and background.bounds().contains(bounds)
   proved require bounds == @site.given.moved_to(bounds.corner())
   claim result == @site.is_ground(bounds)
+
+  // An element that may cover anything saves a pass for each place that it tries.
+  if @ranges.all(range => range.lowest == 0 and range.highest == 255) { return true }
 
   for y in bounds.y..bounds.bottom() {
     invariant every spot: Subpixel {
