@@ -48,7 +48,7 @@ the screen at that moment.
 | `Guard.new(background, elements)` | Draws the welcome screen. Fails if an element starts off the screen, outside its area or on another. | |
 | `advance(frames)` | Counts frames, and touches no pixels. | a few ns |
 | `rebalance(policy)` | Moves and dims the elements a little, and returns the parts that it redrew. | 22 ms |
-| `set_sprite(index, sprite)` | Gives one element a new sprite, and returns the part to redraw, if any. | 0.1 ms for 200 x 80 |
+| `set_sprite(index, sprite)` | Gives one element a new sprite, and returns the part to redraw, if any. | 0.1 to 2 ms for 200 x 80 |
 | `begin_session()`, `end_session()` | Hold the elements still, and then bring the welcome screen back. | |
 | `draw(picture, at)` | Shows your own picture during a session. | 0.3 to 7 ms |
 | `screen()`, `places()`, `frames()`, `wear_at(x, y)` | Read the state. | |
@@ -344,7 +344,8 @@ sprite here is the latest one that was accepted.
   as far as the ink would stand out where you first put the element. So a faint part of a sprite can
   still vanish, and so can a new sprite that matches the background at that first place.
 - Every element is [on its ground](#every-element-stays-on-its-ground). So one that's given on a
-  plain color never covers a pixel that differs from that color by more than its leeway.
+  plain color never covers a pixel that differs from that color, in any channel, by more than its
+  leeway.
 - Only `rebalance` moves or dims an element. It reports every pixel that it changes, and keeps
   within the policy's steps. Only it and `set_sprite` brighten one.
 - `rebalance` leaves a wholly clear element exactly as it is, in position and brightness.
@@ -390,8 +391,8 @@ number of frames, or begin a session when a customer arrives. They say nothing o
 
 ## What's only tested
 
-- When an element dims or brightens, by how much, and how ties between places are broken. Random
-  runs compare each choice of brightness and position with a plain search.
+- When `rebalance` dims or brightens an element, by how much, and how ties between places are broken.
+  Random runs compare each choice of brightness and position with a plain search.
 - That dimming never adds to an element's contrast with the background that it covers.
 - The ghost image, against its formula in double precision.
 - That many small moves add up to more even wear and a fainter ghost, in a few examples.
@@ -402,7 +403,8 @@ number of frames, or begin a session when a customer arrives. They say nothing o
 - That a save of an unknown version is unusable, and the reasons that `restore` gives.
 - The byte layout, that the same contents give the same bytes, and the sizes and times above.
 - That a save that's half written over another is refused. That rests on a 64-bit checksum.
-- The three examples above, which test/readme.sh runs.
+- The three examples above, which test/readme.sh runs. It tries the restart example on every pair of
+  good, torn, unreadable and missing files.
 - The defaults of `Element`, `Policy` and `Forecast`, which case of an error is given, and making a
   `Picture`.
 
