@@ -1,19 +1,13 @@
-import ./src/samples { gray, point, rect }
-
-fn block(bounds: Rect, area: Rect, level: u8 = 255) -> Element {
-  colors = Picture.filled(bounds.width, bounds.height, gray(level))
-  Element { sprite: Sprite.opaque(colors), at: bounds.corner(), area }
-}
+import ./src/samples { black, blank, blue, gray, point, rect, white }
+import ./tests/helpers { columns, dot, frames_per_hour, pinned_dot }
 
 // A white dot in the middle of a black screen, free to go anywhere.
-fn lone_dot() -> Guard {
-  Guard.new(Picture.filled(5, 5, gray(0)), [block(rect(2, 2, 1, 1), rect(0, 0, 5, 5))])
-}
+fn lone_dot() -> Guard { Guard.new(blank(5, 5), [dot(2, 2)]) }
 
 test "an element wears the pixels that it covers" {
   var guard = lone_dot()
   guard.advance(2)
-  expect guard.screen().color_at(2, 2) == gray(255) and guard.frames() == 2
+  expect guard.screen().color_at(2, 2) == white and guard.frames() == 2
   expect guard.wear_at(2, 2)?.green == 130_050 and guard.wear_at(2, 1)?.green == 0
 }
 
@@ -27,14 +21,13 @@ test "one call counts any number of frames, up to the last that a total can hold
 }
 
 test "elements that start on top of each other are refused" {
-  dot = block(rect(2, 2, 1, 1), rect(0, 0, 5, 5))
-  expect Guard.new(Picture.filled(5, 5, gray(0)), [dot, dot]) fails :overlap(0, 1)
+  expect Guard.new(blank(5, 5), [dot(2, 2), dot(2, 2)]) fails :overlap(0, 1)
 }
 
 test "a customer's screens are counted, and then the welcome screen comes back" {
   var guard = lone_dot()
   guard.begin_session()
-  guard.draw(Picture.filled(3, 3, gray(10)), point(0, 0))
+  guard.draw(blank(3, 3, gray(10)), point(0, 0))
   guard.begin_session()
   guard.advance(3)
   guard.end_session()
@@ -45,7 +38,7 @@ test "a customer's screens are counted, and then the welcome screen comes back" 
 
 test "a picture is refused outside a session, or if it doesn't fit" {
   var guard = lone_dot()
-  keypad = Picture.filled(3, 3, gray(10))
+  keypad = blank(3, 3, gray(10))
   expect guard.draw(keypad, point(0, 0)) fails :no_session
   guard.begin_session()
   expect guard.draw(keypad, point(3, 0)) fails :off_screen
@@ -58,7 +51,7 @@ test "an element stays where it is until somewhere else is better" {
   guard.advance(1)
   expect guard.rebalance(Policy { max_shift: 0 }).is_empty()
   expect guard.rebalance() == [rect(2, 1, 1, 2)]
-  expect guard.screen().color_at(2, 1) == gray(255) and guard.screen().color_at(2, 2) == gray(0)
+  expect guard.screen().color_at(2, 1) == white and guard.screen().color_at(2, 2) == black
 }
 
 test "a move waits for the customer to leave" {
@@ -73,8 +66,7 @@ test "a move waits for the customer to leave" {
 
 test "a light dot on black, or a dark one on white, wears the screen perfectly evenly" {
   (level, behind, white_frames) = each((u8(255), u8(0), 4), (u8(0), u8(255), 96))
-  dot = block(rect(2, 2, 1, 1), rect(0, 0, 5, 5), level)
-  var guard = Guard.new(Picture.filled(5, 5, gray(behind)), [dot])
+  var guard = Guard.new(blank(5, 5, gray(behind)), [dot(2, 2, gray(level))])
   for _ in 0..100 {
     guard.advance(1)
     _ = guard.rebalance(Policy { max_shift: 65_535 })
@@ -86,29 +78,24 @@ test "a light dot on black, or a dark one on white, wears the screen perfectly e
 }
 
 test "a blue element avoids blue wear, and not red" {
-  blue = Sprite.from_rgba(1, 1, [0, 0, 255, 255])
-  dot = Element { sprite: blue, at: point(1, 0), area: rect(0, 0, 3, 1) }
-  var guard = Guard.new(Picture.filled(3, 1, gray(0)), [dot])
+  var guard = Guard.new(blank(3, 1), [dot(1, 0, blue)])
   guard.begin_session()
   guard.draw(Picture.from_rgb(3, 1, [0, 0, 9, 0, 0, 99, 255, 0, 0]), point(0, 0))
   guard.advance(1)
   guard.end_session()
   _ = guard.rebalance()
-  expect guard.places()[0].bounds.x == 2
+  expect columns(guard) == [2]
 }
 
 test "of two elements that want the same gap, only one gets it" {
-  row = rect(0, 0, 3, 1)
-  dots = [block(rect(0, 0, 1, 1), row), block(rect(2, 0, 1, 1), row)]
-  var guard = Guard.new(Picture.filled(3, 1, gray(0)), dots)
+  var guard = Guard.new(blank(3, 1), [dot(0), dot(2)])
   guard.advance(1)
   _ = guard.rebalance()
-  expect guard.places().map(place => place.bounds.x) == [1, 2]
+  expect columns(guard) == [1, 2]
 }
 
 test "an element dims a step at a time to its minimum, and brightens when the rest catch up" {
-  dot = Element { ..block(rect(2, 2, 1, 1), rect(2, 2, 1, 1)), min_brightness: 75 }
-  var guard = Guard.new(Picture.filled(5, 5, gray(0)), [dot])
+  var guard = Guard.new(blank(5, 5), [pinned_dot(min_brightness: 75)])
   policy = Policy { max_dim_step: 10, full_dim_lead: 100 }
   guard.advance(100)
   for brightness in [90, 80, 75, 75] {
@@ -119,8 +106,8 @@ test "an element dims a step at a time to its minimum, and brightens when the re
   expect guard.screen().color_at(2, 2) == gray(192)
 
   guard.begin_session()
-  guard.draw(Picture.filled(5, 5, gray(255)), point(0, 0))
-  guard.draw(Picture.filled(1, 1, gray(0)), point(2, 2))
+  guard.draw(blank(5, 5, white), point(0, 0))
+  guard.draw(blank(1, 1), point(2, 2))
   guard.advance(100)
   guard.end_session()
   expect guard.rebalance(policy) == [rect(2, 2, 1, 1)]
@@ -128,8 +115,8 @@ test "an element dims a step at a time to its minimum, and brightens when the re
 }
 
 test "a dot that dims below its background stays on the pixel that it wore, and rests it" {
-  dot = Element { ..block(rect(2, 2, 1, 1), rect(0, 0, 5, 5), 200), min_brightness: 50 }
-  var guard = Guard.new(Picture.filled(5, 5, gray(150)), [dot])
+  element = Element { ..dot(2, 2, gray(200)), min_brightness: 50 }
+  var guard = Guard.new(blank(5, 5, gray(150)), [element])
   guard.advance(100)
 
   // The first call dims it, and the second finds it dimmed.
@@ -151,12 +138,12 @@ test "lettering on a light button doesn't dim away from it, though the page arou
   (least_visibility, final_ink) = each((u8(0), faded_ink), (u8(48), ink))
 
   area = rect(1, 1, 3, 3)
-  var page = Picture.filled(5, 5, gray(0))
+  var page = blank(5, 5)
   page.edit_rows(area, (_, edit row) => row.fill(button))
-  lettering = block(rect(2, 2, 1, 1), area, ink)
+  lettering = dot(2, 2, gray(ink), area)
   var guard = Guard.new(page, [Element { ..lettering, min_brightness: 40, least_visibility }])
   for _ in 0..100 {
-    guard.advance(1000 * 3600 * 60)
+    guard.advance(1000 * frames_per_hour)
     _ = guard.rebalance(Policy { max_dim_step })
   }
 
@@ -165,10 +152,9 @@ test "lettering on a light button doesn't dim away from it, though the page arou
 }
 
 test "by default, an element dims 1% at a time, and reaches its minimum after 500 hours" {
-  dot = Element { ..block(rect(2, 2, 1, 1), rect(2, 2, 1, 1)), min_brightness: 96 }
   (hours, brightnesses) = each((499, [99, 98, 97, 97]), (500, [99, 98, 97, 96]))
-  var guard = Guard.new(Picture.filled(5, 5, gray(0)), [dot])
-  guard.advance(hours * 3600 * 60)
+  var guard = Guard.new(blank(5, 5), [pinned_dot(min_brightness: 96)])
+  guard.advance(hours * frames_per_hour)
   for brightness in brightnesses {
     _ = guard.rebalance()
     expect guard.places()[0].brightness == brightness
@@ -177,7 +163,7 @@ test "by default, an element dims 1% at a time, and reaches its minimum after 50
 
 test "an element that's given no minimum never dims" {
   var guard = lone_dot()
-  guard.advance(1000 * 3600 * 60)
+  guard.advance(1000 * frames_per_hour)
   _ = guard.rebalance()
   expect guard.places()[0].brightness == 100
 }
@@ -186,8 +172,7 @@ test "on a slope of wear, a dot goes 2 pixels by default, or to the end of the l
   screen = each(rect(0, 0, 65_535, 1), rect(0, 0, 1, 65_535))
   totals = List.filled_by(65_535 * 3, at => 65_535 - at / 3)
   slope = History { width: screen.width, height: screen.height, frames: 2, totals }
-  black = Picture.filled(screen.width, screen.height, gray(0))
-  var guard = Guard.resume(black, [block(rect(0, 0, 1, 1), screen)], slope)
+  var guard = Guard.resume(blank(screen.width, screen.height), [dot(area: screen)], slope)
   _ = guard.rebalance()
   expect guard.screen().levels.find(255) == 2 * 3
 
@@ -211,27 +196,25 @@ test "rebalancing makes the ghost fainter" {
 test "after a restart, an element avoids the wear from before it" {
   var before = lone_dot()
   before.advance(9)
-  dot = block(rect(2, 2, 1, 1), rect(0, 0, 5, 5))
-  var after = Guard.resume(Picture.filled(5, 5, gray(0)), [dot], before.history())
+  var after = Guard.resume(blank(5, 5), [dot(2, 2)], before.history())
   expect after.history() == before.history() and after.rebalance().size == 1
 }
 
 test "a history that's damaged, or from another screen, is refused" {
-  black = Picture.filled(2, 1, gray(0))
   good = History { width: 2, height: 1, frames: 1, totals: [0, 0, 0, 0, 0, 65_025] }
-  expect Guard.resume(black, [], good) succeeds
+  expect Guard.resume(blank(2, 1), [], good) succeeds
 
   misfit = each(History { ..good, width: 1, height: 2 }, History { ..good, totals: [0, 0, 0] })
-  expect Guard.resume(black, [], misfit) fails HistoryError(:wrong_size)
+  expect Guard.resume(blank(2, 1), [], misfit) fails HistoryError(:wrong_size)
 
   damaged = History { ..good, totals: [0, 0, 0, 0, 0, each(-1, 65_026)] }
-  expect Guard.resume(black, [], damaged) fails HistoryError(:impossible_total)
+  expect Guard.resume(blank(2, 1), [], damaged) fails HistoryError(:impossible_total)
 }
 
 test "a save holds the wear so far, and each element as it now is, even in a session" {
-  dot = Element { ..block(rect(2, 2, 1, 1), rect(0, 0, 5, 5)), min_brightness: 50, name: "dot" }
-  unnamed = block(rect(4, 3, 1, 1), rect(4, 3, 1, 1))
-  var guard = Guard.new(Picture.filled(5, 5, gray(0)), [dot, unnamed])
+  named = Element { ..dot(2, 2), min_brightness: 50, name: "dot" }
+  unnamed = dot(4, 3, area: rect(4, 3, 1, 1))
+  var guard = Guard.new(blank(5, 5), [named, unnamed])
   guard.advance(9)
   _ = guard.rebalance(Policy { full_dim_lead: 1 })
   if each(false, true) { guard.begin_session() }
@@ -250,7 +233,7 @@ test "the same contents give the same save, whenever the tiles were settled" {
   quiet.advance(9)
   busy.advance(4)
   busy.begin_session()
-  busy.draw(Picture.filled(5, 5, gray(10)), point(0, 0))
+  busy.draw(blank(5, 5, gray(10)), point(0, 0))
   busy.end_session()
   busy.advance(5)
   expect busy.save() == quiet.save()

@@ -5,6 +5,14 @@ import ./geometry { Pixels, Point, Rect }
 import ./picture { Color, Picture }
 import ./sprite { Sprite }
 
+pub const black = gray(0)
+pub const white = gray(255)
+pub const red = Color { red: 255, green: 0, blue: 0 }
+pub const green = Color { red: 0, green: 255, blue: 0 }
+pub const blue = Color { red: 0, green: 0, blue: 255 }
+pub const amber = Color { red: 255, green: 190, blue: 0 }
+pub const navy = Color { red: 8, green: 16, blue: 40 }
+
 pub fn rect(x: Pixels, y: Pixels, width: Pixels, height: Pixels) -> Rect {
   Rect { x, y, width, height }
 }
@@ -12,6 +20,14 @@ pub fn rect(x: Pixels, y: Pixels, width: Pixels, height: Pixels) -> Rect {
 pub fn gray(level: u8) -> Color { Color { red: level, green: level, blue: level } }
 
 pub fn point(x: Pixels, y: Pixels) -> Point { Point { x, y } }
+
+pub fn blank(width: Pixels, height: Pixels, color: Color = black) -> Picture {
+  Picture.filled(width, height, color)
+}
+
+pub fn solid(color: Color, width: Pixels = 1, height: Pixels = 1) -> Sprite {
+  Sprite.opaque(Picture.filled(width, height, color))
+}
 
 pub fn row(colors: [Color]) -> Picture {
   Picture.from_rgb(colors.size, 1, colors.flat_map(color => [color.red, color.green, color.blue]))

@@ -1,8 +1,9 @@
 // Compares the ghost image with its formula, worked out for each subpixel in double precision.
 
-import burnguard { Color, Forecast, Guard, HalfLife, Picture, Rgb }
+import burnguard { Color, Forecast, Guard, HalfLife, Rgb }
 import random
-import ../src/samples { gray, noise, point }
+import ../src/samples { blank, noise, point, white }
+import ./helpers { frames_per_hour }
 
 test "the ghost follows every part of its forecast" (seed: u32, backdrop: Color) {
   set_time_limit(120s)
@@ -36,13 +37,13 @@ test "the ghost follows every part of its forecast" (seed: u32, backdrop: Color)
 }
 
 test "by default, the ghost is on gray, and blue fades fastest and green slowest" {
-  guard = Guard.new(Picture.filled(1, 1, gray(255)), [])
+  guard = Guard.new(blank(1, 1, white), [])
   expect guard.ghost().levels == [160, 160, 160]
-  expect guard.ghost(Forecast { frames_ahead: 50_000 * 3600 * 60 }).levels == [107, 113, 92]
+  expect guard.ghost(Forecast { frames_ahead: 50_000 * frames_per_hour }).levels == [107, 113, 92]
 }
 
 test "by default, the ghost is today's" {
-  guard = Guard.new(Picture.filled(1, 1, gray(255)), [])
+  guard = Guard.new(blank(1, 1, white), [])
   frailest = Rgb<HalfLife> { red: 1, green: 1, blue: 1 }
   expect guard.ghost(Forecast { half_life: frailest }).levels == [160, 160, 160]
 }

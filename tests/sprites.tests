@@ -1,48 +1,30 @@
 // Checks that an element takes a new sprite where it stands, or else that nothing changes.
 
-import burnguard { Color, Element, Guard, Picture, Policy, Sprite, SpriteError, Wear }
-import ../src/samples { gray, point, rect, row }
-
-const red = Color { red: 255, green: 0, blue: 0 }
-const green = Color { red: 0, green: 255, blue: 0 }
-const blue = Color { red: 0, green: 0, blue: 255 }
-const white = Color { red: 255, green: 255, blue: 255 }
-
-const sudden = Policy { max_dim_step: 100, full_dim_lead: 1 }
-
-fn solid(color: Color, width: Int = 1, height: Int = 1) -> Sprite {
-  Sprite.opaque(Picture.filled(width, height, color))
+import burnguard { Color, Element, Guard, Picture, Sprite, SpriteError, Wear }
+import ../src/samples {
+  amber, black, blank, blue, gray, green, point, rect, red, row, solid, white,
 }
-
-fn black(width: Int, height: Int) -> Picture { Picture.filled(width, height, gray(0)) }
-
-fn dot(color: Color) -> Element {
-  Element { sprite: solid(color), at: point(0, 0), area: rect(0, 0, 3, 1) }
-}
+import ./helpers { after_rounds, columns, dot, hours_per_year, pinned_dot, play_hour, sudden }
 
 // A white dot that was given at x = 0, and is now at x = 1.
 fn moved_dot(background: Picture, leeway: u8 = 32) -> Guard {
-  var guard = Guard.new(background, [Element { ..dot(white), leeway }])
-  guard.advance(1000)
-  _ = guard.rebalance()
-  expect guard.places()[0].bounds.x == 1
+  guard = after_rounds(1, background, [Element { ..dot(), leeway }])
+  expect columns(guard) == [1]
   guard
 }
 
 // A white dot that can't move, and is now at 60%.
 fn dimmed_dot(least_visibility: u8 = 48) -> Guard {
-  pinned = Element { sprite: solid(white), at: point(2, 2), area: rect(2, 2, 1, 1) }
-  var guard = Guard.new(black(5, 5), [Element { ..pinned, min_brightness: 60, least_visibility }])
-  guard.advance(1000)
-  _ = guard.rebalance(sudden)
+  pinned = Element { ..pinned_dot(min_brightness: 60), least_visibility }
+  guard = after_rounds(1, blank(5, 5), [pinned], sudden)
   expect guard.places()[0].brightness == 60
   guard
 }
 
 test "a dot changes where it stands, and only later frames count its new color" {
-  var guard = moved_dot(black(6, 1))
+  var guard = moved_dot(blank(6, 1))
   expect guard.set_sprite(0, solid(green)) == rect(1, 0, 1, 1)
-  expect guard.places()[0].bounds.x == 1 and guard.screen().color_at(1, 0) == green
+  expect columns(guard) == [1] and guard.screen().color_at(1, 0) == green
 
   guard.advance(10)
   expect guard.wear_at(1, 0) == Wear { red: 0, green: 650_250, blue: 0 }
@@ -51,7 +33,7 @@ test "a dot changes where it stands, and only later frames count its new color" 
 
 test "a dimmed dot keeps its brightness" {
   var guard = dimmed_dot()
-  expect guard.set_sprite(0, solid(Color { red: 255, green: 190, blue: 0 })) == rect(2, 2, 1, 1)
+  expect guard.set_sprite(0, solid(amber)) == rect(2, 2, 1, 1)
   expect guard.places()[0].brightness == 60
   expect guard.screen().color_at(2, 2) == Color { red: 153, green: 114, blue: 0 }
 }
@@ -59,7 +41,7 @@ test "a dimmed dot keeps its brightness" {
 test "nothing is left of the old sprite, and a change that doesn't show reports nothing" {
   sprite = Sprite.from_rgba(2, 1, [255, 255, 255, 255, 0, 0, 0, 0])
   element = Element { sprite, at: point(1, 0), area: rect(0, 0, 4, 1) }
-  var guard = Guard.new(Picture.filled(4, 1, gray(20)), [element])
+  var guard = Guard.new(blank(4, 1, gray(20)), [element])
   flipped = Sprite.from_rgba(2, 1, [0, 0, 0, 0, 255, 255, 255, 255])
   shown = row([gray(20), gray(20), white, gray(20)])
   expect guard.set_sprite(0, flipped) == rect(1, 0, 2, 1)
@@ -75,8 +57,8 @@ test "a change that dimming hides reports nothing, and shows once the dot bright
   expect guard.set_sprite(0, solid(gray(254))) is none
 
   guard.begin_session()
-  guard.draw(Picture.filled(5, 5, white), point(0, 0))
-  guard.draw(black(1, 1), point(2, 2))
+  guard.draw(blank(5, 5, white), point(0, 0))
+  guard.draw(blank(1, 1), point(2, 2))
   guard.advance(1000)
   guard.end_session()
   _ = guard.rebalance(sudden)
@@ -84,7 +66,7 @@ test "a change that dimming hides reports nothing, and shows once the dot bright
 }
 
 test "in a session the screen stays as it is, and the latest sprite appears at the end" {
-  var guard = Guard.new(black(3, 1), [dot(white)])
+  var guard = Guard.new(blank(3, 1), [dot()])
   guard.begin_session()
   guard.draw(row([blue, blue, blue]), point(0, 0))
   for color in [red, green] {
@@ -98,11 +80,11 @@ test "in a session the screen stays as it is, and the latest sprite appears at t
   }
 
   guard.end_session()
-  expect guard.screen() == row([green, gray(0), gray(0)])
+  expect guard.screen() == row([green, black, black])
 }
 
 test "the old sprite stays, and is counted, in a session that draws nothing over it" {
-  var guard = Guard.new(black(3, 1), [dot(red)])
+  var guard = Guard.new(blank(3, 1), [dot(color: red)])
   guard.begin_session()
   expect guard.set_sprite(0, solid(green)) is none
   guard.advance(10)
@@ -113,20 +95,20 @@ test "the old sprite stays, and is counted, in a session that draws nothing over
 
 test "a rebalance scores the new sprite" {
   (is_changed, column) = each((false, 1), (true, 0))
-  var guard = Guard.new(black(3, 1), [dot(red)])
+  var guard = Guard.new(blank(3, 1), [dot(color: red)])
   guard.advance(1000)
   if is_changed { _ = guard.set_sprite(0, solid(green)) }
   _ = guard.rebalance()
-  expect guard.places()[0].bounds.x == column
+  expect columns(guard) == [column]
 }
 
 test "a change leaves the save as it was, and the new sprite carries on from it" {
-  var guard = moved_dot(black(6, 1))
+  var guard = moved_dot(blank(6, 1))
   before = guard.save()
   _ = guard.set_sprite(0, solid(green))
   expect guard.save() == before
 
-  restored = Guard.restore(black(6, 1), [dot(green)], [before])
+  restored = Guard.restore(blank(6, 1), [dot(color: green)], [before])
   expect restored.guard.screen() == guard.screen() and restored.carried_on == [true]
 }
 
@@ -145,23 +127,23 @@ fn expect_refused(before: Guard, index: Int, sprite: Sprite, reason: SpriteError
 
 test "a sprite of another size is refused" {
   (width, height) = each((2, 1), (1, 2), (0, 1), (1, 0))
-  expect_refused(moved_dot(black(6, 1)), 0, solid(green, width, height), :wrong_size)
+  expect_refused(moved_dot(blank(6, 1)), 0, solid(green, width, height), :wrong_size)
 }
 
 test "a change to an element that doesn't exist is refused, whatever its size" {
   index = each(1, -1, Int.max_value(), Int.min_value())
-  expect_refused(moved_dot(black(6, 1)), index, solid(green, each(1, 2)), :no_such_element)
+  expect_refused(moved_dot(blank(6, 1)), index, solid(green, each(1, 2)), :no_such_element)
 }
 
 test "an empty element at the screen's edge takes only a sprite of its own shape" {
   empty = Element { sprite: solid(white, 0, 1), at: point(3, 0), area: rect(0, 0, 3, 1) }
-  var guard = Guard.new(black(3, 1), [empty])
+  var guard = Guard.new(blank(3, 1), [empty])
   expect guard.set_sprite(0, solid(green, 0, 1)) is none
   expect_refused(guard, 0, solid(green, 1, 0), :wrong_size)
 }
 
 test "a sprite that would vanish where the dot has moved to is refused" {
-  expect_refused(moved_dot(row([gray(0), green]), leeway: 255), 0, solid(green), :unreadable)
+  expect_refused(moved_dot(row([black, green]), leeway: 255), 0, solid(green), :unreadable)
 }
 
 test "a dot brightens only for a sprite that would be too faint, and all the way if need be" {
@@ -195,14 +177,13 @@ test "in a session the dot brightens at once, and that shows at the end" {
 }
 
 test "a sprite that no brightness would make readable where the dot has moved to is refused" {
-  expect_refused(moved_dot(row([gray(0), gray(30)])), 0, solid(gray(60)), :unreadable)
+  expect_refused(moved_dot(row([black, gray(30)])), 0, solid(gray(60)), :unreadable)
 }
 
 test "an element brightens to where it's readable, though fully lit it wouldn't be" {
-  bar = Element { ..dot(white), sprite: solid(white, 2), min_brightness: 60, least_visibility: 80 }
-  var guard = Guard.new(row([gray(0), gray(0), white, gray(0)]), [Element { ..bar, leeway: 255 }])
-  guard.advance(1000)
-  _ = guard.rebalance(sudden)
+  bar = Element { sprite: solid(white, 2), at: point(0, 0), area: rect(0, 0, 3, 1) }
+  element = Element { ..bar, min_brightness: 60, least_visibility: 80, leeway: 255 }
+  var guard = after_rounds(1, row([black, black, white, black]), [element], sudden)
 
   // The gray pixel needs at least 61% on black, and the white one at most 68% on white.
   expect guard.set_sprite(0, Sprite.opaque(row([gray(130), white]))) == rect(1, 0, 2, 1)
@@ -216,7 +197,7 @@ test "with a least visibility of 0, no sprite is too faint" {
 }
 
 test "a new sprite need only be as visible as it would be where the element was given" {
-  var guard = moved_dot(row([gray(0), gray(20)]))
+  var guard = moved_dot(row([black, gray(20)]))
   expect_refused(guard, 0, solid(gray(11)), :unreadable)
   expect guard.set_sprite(0, solid(gray(10))) == rect(1, 0, 1, 1)
 }
@@ -224,7 +205,7 @@ test "a new sprite need only be as visible as it would be where the element was 
 test "a wholly clear sprite hides a dimmed dot, and its own brings it back" {
   var guard = dimmed_dot()
   expect guard.set_sprite(0, Sprite.from_rgba(1, 1, [0, 0, 0, 0])) == rect(2, 2, 1, 1)
-  expect guard.screen() == black(5, 5)
+  expect guard.screen() == blank(5, 5)
   expect guard.set_sprite(0, solid(white)) == rect(2, 2, 1, 1)
   expect guard.screen() == dimmed_dot().screen()
 }
@@ -246,12 +227,10 @@ test "a dot that's black, or all but clear, isn't left as it is" {
 
 test "a blinking dot dims all the way, though every other rebalance finds it clear" {
   faces = [solid(white), Sprite.from_rgba(1, 1, [255, 255, 255, 0])]
-  pinned = Element { sprite: faces[0], at: point(2, 2), area: rect(2, 2, 1, 1), min_brightness: 60 }
-  var guard = Guard.new(black(5, 5), [pinned])
+  var guard = Guard.new(blank(5, 5), [pinned_dot(min_brightness: 60)])
   for hour in 0..2000 {
     _ = guard.set_sprite(0, faces[hour % 2])
-    guard.advance(216_000)
-    _ = guard.rebalance()
+    _ = play_hour(edit guard)
   }
 
   expect guard.places()[0].brightness == 60
@@ -271,13 +250,12 @@ fn soft_ring(radius: F64) -> Sprite {
 
 test "a soft-edged icon on plain gray takes a new shape every hour for a year, and still dims" {
   set_time_limit(120s)
-  page = Picture.filled(24, 24, gray(100))
+  page = blank(24, 24, gray(100))
   shapes = List.filled_by(10, index => soft_ring(F64(index) * 0.45))
   icon = Element { sprite: shapes[0], at: point(6, 6), area: page.bounds(), min_brightness: 60 }
   var guard = Guard.new(page, [icon])
-  for hour in 1..=8760 {
-    guard.advance(216_000)
-    _ = guard.rebalance()
+  for hour in 1..=hours_per_year {
+    _ = play_hour(edit guard)
     expect guard.set_sprite(0, shapes[hour % 10]) == guard.places()[0].bounds
   }
 
