@@ -1,6 +1,7 @@
 import random
+import ../tests/models/pixels { count_each_frame }
 import ./picture { Color }
-import ./samples { count_each_frame, gray, noise, point, random_part }
+import ./samples { gray, noise, point, random_part }
 
 test "each channel has its own total" {
   var ledger = Ledger.new(Picture.filled(2, 1, Color { red: 1, green: 2, blue: 3 }))

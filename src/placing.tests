@@ -1,4 +1,5 @@
 import random
+import ../tests/models/overlaps { plain_survivors }
 import ./samples { point, rect }
 
 test "elements that share a name pair off in order, and the rest have no match" {
@@ -29,16 +30,7 @@ test "overlaps are resolved as testing every pair in every round would" (seed: u
     if rng.below(5) == 0 { none } else { some(bar(rng.below(16), place.bounds.width)) }
   })
 
-  var expected = copy carried
-  for _ in given {
-    places = List.filled_by(given.size, index => expected[index] else given[index])
-    for i, first in places {
-      for j, second in places {
-        if i != j and first.bounds.overlaps(second.bounds) { expected[i] = none }
-      }
-    }
-  }
-
+  expected = plain_survivors(given, carried)
   placed = resolve_overlaps(Layout.new(rect(0, 0, 20, 1), given), edit carried)
   expect carried == expected
   expect placed.places == List.filled_by(given.size, index => expected[index] else given[index])

@@ -1,26 +1,7 @@
 import random
+import ../tests/models/pixels { plain_score }
 import ./ledger { max_frames }
-import ./samples { gray, noise, plain_level, point, random_part, random_sprite, rect }
-
-fn plain_score(
-  counted: [Int],
-  background: Picture,
-  sprite: Sprite,
-  brightness: Int,
-  corner: Point,
-) -> i128 {
-  var score = i128(0)
-  for at, level in sprite.colors.levels {
-    x = corner.x + at / 3 % sprite.colors.width
-    y = corner.y + at / 3 / sprite.colors.width
-    on_screen = (y * background.width + x) * 3 + at % 3
-    behind = background.levels[on_screen]
-    shown = plain_level(level, brightness, sprite.opacities.levels[at], behind)
-    score += i128(Int(shown).pow(2) - Int(behind).pow(2)) * counted[on_screen]
-  }
-
-  score
-}
+import ./samples { gray, noise, point, random_part, random_sprite, rect }
 
 test "scores equal a plain sum, on a new screen and on a year-old one" (seed: u32, lit: Percent) {
   (frames, dropped_bits) = each((8_000, 0), (60 * 86_400 * 365, 18))

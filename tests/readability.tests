@@ -1,11 +1,14 @@
 // Checks that no move, and no step of brightness, loses an element in its background.
 
 import burnguard { Element, Guard, Picture, Policy, Sprite }
+import random
 import ../demo/art { lettering }
-import ../src/samples { black, blank, gray, point, rect, row, white }
+import ../src/samples { black, blank, gray, noise, point, rect, row, white }
 import ./helpers {
   after_rounds, band_top, banded_page, columns, dot, hours_per_year, pinned_dot, play_hour, sudden,
 }
+import ./models/pixels { is_plainly_readable, plain_visibilities }
+import ./tiny_screens { tiny_screen }
 
 const quick = Policy { full_dim_lead: 1 }
 
@@ -118,4 +121,41 @@ test "white lettering moves about a navy screen for a year, and keeps off its wh
   }
 
   expect visited.size > 1000
+}
+
+type Step = rebalance | serve_customer | restart
+
+test "every element stays readable on the screen" (seed: u32, is_flat: Bool, steps: List<Step>) {
+  set_time_limit(120s)
+  var rng = random.new(seed)
+  (background, elements) = tiny_screen(edit rng, is_flat)
+  first = Guard.new(background, elements)
+  var guard = copy first
+  for step in steps {
+    guard.advance(rng.below(100))
+    match step {
+      :rebalance => _ = guard.rebalance(Policy { max_dim_step: rng.below(101), full_dim_lead: 1 })
+      :serve_customer => {
+        guard.begin_session()
+        guard.draw(
+          noise(edit rng, background.width, background.height),
+          background.bounds().corner(),
+        )
+        guard.advance(rng.below(1000))
+        guard.end_session()
+      }
+      :restart => guard = Guard.resume(background, elements, guard.history())
+    }
+
+    for index, element in elements {
+      given = visibilities(first, background, index)
+      now = visibilities(guard, background, index)
+      expect is_plainly_readable(now, given, element.least_visibility)
+    }
+  }
+}
+
+fn visibilities(guard: Guard, background: Picture, index: Int) -> List<Int> {
+  bounds = guard.places()[index].bounds
+  plain_visibilities(guard.screen().cropped(bounds).levels, background.cropped(bounds).levels)
 }

@@ -1,10 +1,13 @@
 // Checks that an element takes a new sprite where it stands, or else that nothing changes.
 
 import burnguard { Color, Element, Guard, Picture, Sprite, SpriteError, Wear }
+import random
 import ../src/samples {
-  amber, black, blank, blue, gray, green, point, rect, red, row, solid, white,
+  amber, another_sprite, black, blank, blue, gray, green, point, rect, red, row, solid, white,
 }
 import ./helpers { after_rounds, columns, dot, hours_per_year, pinned_dot, play_hour, sudden }
+import ./models/panel { Panel }
+import ./tiny_screens { tiny_screen, wait_and_rebalance }
 
 // A white dot that was given at x = 0, and is now at x = 1.
 fn moved_dot(background: Picture, leeway: u8 = 32) -> Guard {
@@ -234,6 +237,42 @@ test "a blinking dot dims all the way, though every other rebalance finds it cle
   }
 
   expect guard.places()[0].brightness == 60
+}
+
+test "a new sprite is taken at the lowest readable brightness, and then treated as given" (
+  seed: u32,
+  is_flat: Bool,
+) {
+  set_time_limit(120s)
+  var rng = random.new(seed)
+  var (background, elements) = tiny_screen(edit rng, is_flat)
+  var guard = Guard.new(background, elements)
+  for _ in 0..6 {
+    if rng.below(2) == 0 { guard.begin_session() }
+    history = guard.history()
+    var places = copy guard.places()
+    panel = Panel { background, totals: history.totals }
+    for index, edit place in places {
+      changed = Element {
+        ..elements[index],
+        sprite: another_sprite(edit rng, elements[index].sprite),
+      }
+
+      brighter = List.filled_by(101 - place.brightness, step => place.brightness + step)
+      if brighter.first_where(tried => panel.is_readable(changed, place.bounds, tried))
+          is some(lowest) {
+        _ = guard.set_sprite(index, changed.sprite)
+        place.brightness = lowest
+        elements[index] = changed
+      } else {
+        expect guard.set_sprite(index, changed.sprite) fails :unreadable
+      }
+    }
+
+    expect guard.history() == history and guard.places() == places
+    guard.end_session()
+    wait_and_rebalance(edit guard, background, elements, edit rng)
+  }
 }
 
 // A ring of that radius, which fades over two pixels on each side.

@@ -1,13 +1,14 @@
-// Runs random kiosks through the public calls, beside a model that redraws the whole screen from
-// scratch and counts every frame.
+// Runs random kiosks through the public calls, beside models that redraw the whole screen from
+// scratch and count every frame.
 
-import burnguard { Element, Guard, NoUsableSave, Picture, Place, Policy, Rect }
+import burnguard { Element, Guard, NoUsableSave, Policy, Rect }
 import random { Rng }
 import ../src/envelope { contents_of, enclose }
 import ../src/samples {
-  another_sprite, count_each_frame, is_plainly_on_ground, noise, plain_level, random_leeway,
-  random_least_visibility, random_part, random_sprite, rect,
+  another_sprite, noise, random_least_visibility, random_leeway, random_part, random_sprite, rect,
 }
+import ./models/pixels { count_each_frame }
+import ./models/screen { subpixels, welcome_screen }
 
 // Neither is a whole number of tiles.
 const width = 70
@@ -51,7 +52,7 @@ test "a kiosk keeps every rule, whatever happens to it" (seed: u32, steps: List<
         part = random_part(edit rng, background.bounds())
         page = noise(edit rng, part.width, part.height)
         guard.draw(page, part.corner())
-        for at, on_screen in subpixels(part) { shown[on_screen] = page.levels[at] }
+        for at, on_screen in subpixels(part, background) { shown[on_screen] = page.levels[at] }
       }
       :leave => {
         guard.end_session()
@@ -70,7 +71,7 @@ test "a kiosk keeps every rule, whatever happens to it" (seed: u32, steps: List<
         index = rng.below(elements.size)
         part = change_sprite(edit guard, edit elements, index, edit rng)
 
-        // It may have brightened, and tests/rebalance.tests checks how far.
+        // It may have brightened, and tests/sprites.tests checks how far.
         before[index].brightness = max(before[index].brightness, guard.places()[index].brightness)
         shows = not has_customer and welcome_screen(background, elements, before) != shown
         expect part == if shows { before[index].bounds } else { none }
@@ -116,7 +117,7 @@ fn rebalance(edit guard: Guard, edit rng: Rng) {
   before = copy guard.places()
   var display = copy guard.screen().levels
   for part in guard.rebalance(policy) {
-    for at in subpixels(part) { display[at] = guard.screen().levels[at] }
+    for at in subpixels(part, guard.screen()) { display[at] = guard.screen().levels[at] }
   }
 
   expect display == guard.screen().levels
@@ -128,45 +129,12 @@ fn rebalance(edit guard: Guard, edit rng: Rng) {
 }
 
 // Offers an element a new sprite, and notes it in `elements` unless it's refused as unreadable.
-// tests/rebalance.tests checks when that happens.
+// tests/sprites.tests checks when that happens.
 fn change_sprite(edit guard: Guard, edit elements: [Element], index: Int, edit rng: Rng) -> Rect? {
   sprite = another_sprite(edit rng, elements[index].sprite)
   part = guard.set_sprite(index, sprite) catch :unreadable { return none }
   elements[index].sprite = sprite
   part
-}
-
-// Checks each element against the limits that it was given, pixel by pixel, as it's drawn.
-fn welcome_screen(background: Picture, elements: [Element], places: [Place]) -> List<u8> {
-  var levels = copy background.levels, is_covered = List.filled(levels.size, false)
-  for index, element in elements {
-    Element { sprite, area, min_brightness, .. } = element
-    Place { bounds, brightness, .. } = places[index]
-    expect brightness >= min_brightness
-    expect bounds.width == sprite.colors.width and bounds.height == sprite.colors.height
-    (now, given) = (background.cropped(bounds), background.cropped(sprite.bounds_at(element.at)))
-    expect is_plainly_on_ground(now.levels, given.levels, element.leeway)
-    for at, on_screen in subpixels(bounds) {
-      expect area.x <= on_screen / 3 % width < area.x + area.width
-      expect area.y <= on_screen / 3 / width < area.y + area.height
-      expect not is_covered[on_screen]
-      is_covered[on_screen] = true
-
-      opacity = sprite.opacities.levels[at]
-      levels[on_screen] =
-        plain_level(sprite.colors.levels[at], brightness, opacity, levels[on_screen])
-    }
-  }
-
-  levels
-}
-
-// Where each subpixel of a part is among the screen's levels.
-fn subpixels(part: Rect) -> List<Int> {
-  expect part.x + part.width <= width and part.y + part.height <= height
-  List.filled_by(part.width * part.height * 3, at => {
-    ((part.y + at / 3 / part.width) * width + part.x + at / 3 % part.width) * 3 + at % 3
-  })
 }
 
 test "every move shifts the glow onto less worn pixels" (seed: u32) {
