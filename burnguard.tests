@@ -1,5 +1,5 @@
 import ./src/samples { black, blank, blue, gray, point, rect, white }
-import ./tests/helpers { columns, dot, frames_per_hour, pinned_dot }
+import ./tests/helpers { after_rounds, columns, dot, frames_per_hour, pinned_dot, sudden }
 
 // A white dot in the middle of a black screen, free to go anywhere.
 fn lone_dot() -> Guard { Guard.new(blank(5, 5), [dot(2, 2)]) }
@@ -94,6 +94,12 @@ test "of two elements that want the same gap, only one gets it" {
   expect columns(guard) == [1, 2]
 }
 
+test "a wholly clear element still takes up its place" {
+  (width, column) = each((2, 0), (3, 2))
+  clear = Element { ..dot(1), sprite: Sprite.from_rgba(1, 1, [0, 0, 0, 0]) }
+  expect columns(after_rounds(1, blank(width, 1), [dot(), clear])) == [column, 1]
+}
+
 test "an element dims a step at a time to its minimum, and brightens when the rest catch up" {
   var guard = Guard.new(blank(5, 5), [pinned_dot(min_brightness: 75)])
   policy = Policy { max_dim_step: 10, full_dim_lead: 100 }
@@ -149,6 +155,16 @@ test "lettering on a light button doesn't dim away from it, though the page arou
 
   bounds = guard.places()[0].bounds
   expect guard.screen().color_at(bounds.x, bounds.y) == gray(final_ink)
+}
+
+test "a dot on a dark button of a bright page dims only if its area is less than the button" {
+  button = rect(1, 1, 3, 3)
+  var page = blank(5, 5, white)
+  page.edit_rows(button, (_, edit row) => row.fill(0))
+
+  (area, corner, brightness) = each((button, point(2, 1), 100), (rect(2, 2, 1, 1), point(2, 2), 60))
+  guard = after_rounds(1, page, [Element { ..dot(2, 2), area, min_brightness: 60 }], sudden)
+  expect guard.places()[0].bounds.corner() == corner and guard.places()[0].brightness == brightness
 }
 
 test "by default, an element dims 1% at a time, and reaches its minimum after 500 hours" {

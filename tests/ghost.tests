@@ -2,8 +2,8 @@
 
 import burnguard { Color, Forecast, Guard, HalfLife, Rgb }
 import random
-import ../src/samples { blank, noise, point, white }
-import ./helpers { frames_per_hour }
+import ../src/samples { blank, gray, green, noise, point, red, solid, white }
+import ./helpers { dot, frames_per_hour }
 
 test "the ghost follows every part of its forecast" (seed: u32, backdrop: Color) {
   set_time_limit(120s)
@@ -46,4 +46,14 @@ test "by default, the ghost is today's" {
   guard = Guard.new(blank(1, 1, white), [])
   frailest = Rgb<HalfLife> { red: 1, green: 1, blue: 1 }
   expect guard.ghost(Forecast { half_life: frailest }).levels == [160, 160, 160]
+}
+
+test "just after a new sprite, a forecast deepens the old one's ghost, and shows none for it" {
+  var guard = Guard.new(blank(1, 1), [dot(color: red)])
+  guard.advance(1000)
+  _ = guard.set_sprite(0, solid(green))
+
+  today = Forecast { backdrop: gray(200), half_life: Rgb { red: 1000, green: 1000, blue: 1000 } }
+  expect guard.ghost(today).levels == [141, 200, 200]
+  expect guard.ghost(Forecast { ..today, frames_ahead: 2000 }).levels == [100, 200, 200]
 }

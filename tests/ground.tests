@@ -60,6 +60,14 @@ test "the range doesn't follow a dot up a slope, even after a new sprite or a re
   }
 }
 
+test "a dot jumps a stripe if the ground beyond it is in reach, and otherwise stays" {
+  var thin = Guard.new(row([black, white, black]), [dot()])
+  expect play_round(edit thin) == [rect(0, 0, 3, 1)] and columns(thin) == [2]
+
+  var thick = Guard.new(row([black, white, white, black]), [dot()])
+  expect play_round(edit thick).is_empty() and columns(thick) == [0]
+}
+
 test "an empty element is on its ground anywhere" {
   page = row([black, white])
   sprite = solid(white, each(0, 1), 0)

@@ -2,7 +2,7 @@
 
 import burnguard { Element, Guard, NoUsableSave, Picture, Refusal }
 import ../demo/art { lettering }
-import ../src/samples { amber, blank, gray, point, rect, solid, white }
+import ../src/samples { amber, black, blank, gray, point, rect, row, solid, white }
 import ./helpers {
   after_rounds, columns, dot, hours_per_year, navy_page, pinned_dot, play_hour, sudden,
 }
@@ -45,6 +45,38 @@ test "elements are matched by name, or in order if they have none" {
   (a, b, expected) = each(("a", "b", [0, 2]), ("", "", [2, 0]))
   save = save_after(2, [named(a, 0), named(b, 1)])
   expect columns(Guard.restore(page(), [named(b, 1), named(a, 0)], [save]).guard) == expected
+}
+
+test "names that only look the same don't match" {
+  guard = after_rounds(1, blank(2, 1), [named("\u{e9}", 0)])
+  expect columns(guard) == [1]
+
+  (name, column) = each(("\u{e9}", 1), ("e\u{301}", 0))
+  restored = Guard.restore(blank(2, 1), [named(name, 0)], [guard.save()])
+  expect columns(restored.guard) == [column] and restored.carried_on == [column == 1]
+}
+
+test "an element that's left out of one restart is forgotten, and its wear isn't" {
+  guard = after_rounds(1, blank(2, 1), [named("a", 0)])
+  expect columns(guard) == [1]
+
+  emptied = Guard.restore(blank(2, 1), [], [guard.save()]).guard
+  restored = Guard.restore(blank(2, 1), [named("a", 0)], [emptied.save()])
+  expect columns(restored.guard) == [0] and restored.carried_on == [false]
+  expect restored.guard.wear_at(0, 0)?.red == 65_025_000
+}
+
+test "restoring with a sprite that was refused starts its element afresh, and keeps the wear" {
+  background = row([black, gray(30)])
+  var guard = after_rounds(1, background, [dot()])
+  expect columns(guard) == [1]
+  expect guard.set_sprite(0, solid(gray(60))) fails :unreadable
+
+  restored = Guard.restore(background, [dot(color: gray(60))], [guard.save()])
+  after = restored.guard
+  expect columns(after) == [0] and restored.carried_on == [false]
+  expect after.screen() == row([gray(60), gray(30)]) and after.frames() == 1000
+  expect after.wear_at(0, 0)?.red == 65_025_000 and after.wear_at(1, 0)?.red == 900_000
 }
 
 test "a new element sends back the one in its way, which sends back the next" {

@@ -34,6 +34,11 @@ test "a dot changes where it stands, and only later frames count its new color" 
   expect guard.wear_at(0, 0) == Wear { red: 65_025_000, green: 65_025_000, blue: 65_025_000 }
 }
 
+test "a caller may label the arguments" {
+  var guard = Guard.new(blank(1, 1), [dot()])
+  expect guard.set_sprite(index: 0, graphic: solid(green)) == rect(0, 0, 1, 1)
+}
+
 test "a dimmed dot keeps its brightness" {
   var guard = dimmed_dot()
   expect guard.set_sprite(0, solid(amber)) == rect(2, 2, 1, 1)
