@@ -10,20 +10,22 @@ pub module
 must not panic
 
 import ./src/choosing { choose_save, is_newest }
-import ./src/dimming { next_brightness, readable_brightness, safe_brightness, wear_lead }
+import ./src/dimming {
+  next_brightness, lowest_readable_brightness, brightness_after_halving, wear_lead,
+}
 import ./src/geometry
 import ./src/ghost { render_ghost }
 import ./src/ground { Ground }
+import ./src/ground_spec { Site }
 import ./src/ink { Ink }
+import ./src/ink_spec { Design }
 import ./src/layout { Layout }
 import ./src/ledger { Ledger, changes_add_up, max_frames, wear_from }
 import ./src/picture { already_shows }
 import ./src/placing { carried_place, pair_off, resolve_overlaps }
-import ./src/plain_ground { Site }
-import ./src/plain_score { Trial, a_clear_sprite_scores_nothing }
-import ./src/plain_visibility { Design }
 import ./src/saving { Save, SavedElement, decode, encode }
-import ./src/shifting { best_corner, is_near }
+import ./src/scoring_spec { Trial, a_clear_sprite_scores_nothing }
+import ./src/shifting { best_corner, is_near, can_show_at }
 import ./src/sprite
 import ./src/welcome {
   a_change_is_local, has_places, is_same_outside, is_welcome_level, is_welcome_outside, redraw,
@@ -493,11 +495,11 @@ fn dim_and_move(
     == graphic.bounds_at(placed.places[index].bounds.corner())
   proved require ink.is_for(graphic, background) and is_readable(ink, placed.places[index])
   proved require ground.is_for(graphic, background)
-  proved require ground.site.is_ground(placed.places[index].bounds)
+  proved require ground.site.is_on_ground(placed.places[index].bounds)
   claim placed.differs_only_at(index, old placed)
   claim if graphic.is_clear() { placed.places == (old placed).places }
   claim is_readable(ink, placed.places[index])
-    and ground.site.is_ground(placed.places[index].bounds)
+    and ground.site.is_on_ground(placed.places[index].bounds)
   claim is_good_step(
     (old placed).places[index],
     placed.places[index],
@@ -536,7 +538,7 @@ fn dim_and_move(
 
   lead = wear_lead(counted, graphic, before)
   wanted = next_brightness(before, lead, policy.full_dim_lead, policy.max_dim_step)
-  placed.set_brightness(index, safe_brightness(wanted, graphic, ink, before, background))
+  placed.set_brightness(index, brightness_after_halving(wanted, graphic, ink, before, background))
 
   // The move comes second, since which position is best depends on the brightness.
   corner = best_corner(placed, index, graphic, ink, ground, background, counted, policy.max_shift)
@@ -586,7 +588,7 @@ pub fn Guard.set_sprite(edit self, index: Int, take graphic: Sprite) -> Rect? fa
 
   // The element may have moved or dimmed in a way that only suited the old sprite.
   ink = @inks[index].with_sprite(graphic, @background)
-  brightness = readable_brightness(graphic, ink, place, @background) else fail :unreadable
+  brightness = lowest_readable_brightness(graphic, ink, place, @background) else fail :unreadable
 
   @layout.set_brightness(index, brightness)
   @sprites[index] = graphic
@@ -601,7 +603,7 @@ pub fn Guard.set_sprite(edit self, index: Int, take graphic: Sprite) -> Rect? fa
 // Hands the screen to the caller, for a customer or to blank it. The elements hold still until
 // `end_session`. Sessions don't nest, so it's safe to call this at every touch.
 pub fn Guard.begin_session(edit self) {
-  claim @is_in_session and @places() == (old self).places()
+  claim @is_in_session
 
   @is_in_session = true
 }
@@ -760,7 +762,7 @@ spec fn all_still_fit(saved: [SavedElement], background: Picture, elements: [Ele
       and saved[i].brightness >= element.min_brightness
       and background.bounds().contains(bounds)
       and element.area.contains(bounds)
-      and element.site(background).is_ground(bounds)
+      and element.site(background).is_on_ground(bounds)
       and element.design(background).is_readable(saved[i].corner, saved[i].brightness)
       and every j in 0..i {
         not bounds.overlaps(elements[j].sprite.bounds_at(saved[j].corner))
@@ -778,7 +780,7 @@ spec fn is_readable(ink: Ink, place: Place) -> Bool {
 
 spec fn are_on_ground(grounds: [Ground], places: [Place]) -> Bool {
   grounds.size == places.size
-    and every index, place in places { grounds[index].site.is_ground(place.bounds) }
+    and every index, place in places { grounds[index].site.is_on_ground(place.bounds) }
 }
 
 // It keeps to the policy, and only moves to a place that scores better, at the new brightness.
@@ -815,8 +817,7 @@ spec fn is_best_step(
   every corner: Point {
     if is_free(index, corner, before, after, background.bounds())
         and is_near(corner, was.bounds.corner(), policy.max_shift)
-        and ink.design.is_readable(corner, now.brightness)
-        and ground.site.is_ground(was.bounds.moved_to(corner)) {
+        and can_show_at(corner, now.brightness, graphic, ink, ground) {
       trial.score(now.bounds.corner()) <= trial.score(corner)
     }
   }

@@ -6,7 +6,7 @@ import ./burnguard {
   Policy, Sprite, Subpixel, Wear,
 }
 import ./src/envelope { a_changed_byte_shows, a_new_length_shows }
-import ./src/plain_visibility { Design, visibility }
+import ./src/ink_spec { Design, visibility }
 import ./src/saving { decode }
 import ./src/sprite { painted_level }
 
@@ -184,7 +184,7 @@ pub fn a_new_sprite_is_as_though_given(
 }
 
 // A clock can't be left out of date if it may fade away, or if it's where it was given.
-pub fn a_safe_change_is_never_refused(
+pub fn an_element_that_may_fade_or_is_unmoved_never_refuses_a_change(
   edit guard: Guard,
   background: Picture,
   elements: [Element],

@@ -40,7 +40,7 @@ pub fn next_brightness(
 // Halves the step to `wanted`, perhaps to nothing, until it leaves the element readable and, if
 // it's a step down, adds no contrast. One loop tests both, since half of a step that passes either
 // test may fail it.
-pub fn safe_brightness(
+pub fn brightness_after_halving(
   wanted: Percent,
   sprite: Sprite,
   ink: Ink,
@@ -72,7 +72,7 @@ pub fn safe_brightness(
 
 // The lowest brightness, from the element's present one up, at which it's readable where it stands.
 // Each is tried in turn, since on a light background a brighter element may be harder to see.
-pub fn readable_brightness(
+pub fn lowest_readable_brightness(
   sprite: Sprite,
   ink: Ink,
   place: Place,

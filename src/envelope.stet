@@ -12,6 +12,8 @@ const checksum_size = 8
 
 pub fn enclose(contents: [u8]) -> List<u8> {
   claim contents_of(result) == contents
+
+  // The mark, the length and the checksum take 8 bytes each.
   claim result.size == contents.size + 24
 
   size = head_size + contents.size + checksum_size

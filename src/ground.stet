@@ -5,8 +5,8 @@
 // seek out the page's own text, and hide it.
 
 import ./geometry { Rect }
+import ./ground_spec { Site }
 import ./picture { Picture, Subpixel, channels, run_is_contiguous }
-import ./plain_ground { Site }
 import ./sprite { Sprite }
 
 // The levels that one channel may have, including both ends.
@@ -78,10 +78,10 @@ spec fn is_found(level: u8, background: Picture, part: Rect, channel: Int) -> Bo
 }
 
 // Whether the element would be on its ground if it had this rectangle.
-pub fn Ground.is_under(self, bounds: Rect, background: Picture) -> Bool {
+pub fn Ground.is_on_ground(self, bounds: Rect, background: Picture) -> Bool {
   proved require background == @site.background and background.bounds().contains(bounds)
   proved require bounds == @site.given.moved_to(bounds.corner())
-  claim result == @site.is_ground(bounds)
+  claim result == @site.is_on_ground(bounds)
 
   // An element that may cover anything saves a pass for each place that it tries.
   if @ranges.all(range => range.lowest == 0 and range.highest == 255) { return true }

@@ -5,9 +5,9 @@
 // of its most visible one. So soft edges, and a backing that matches the page, don't count.
 
 import ./geometry { Pixels, Point }
+import ./ink_spec { Design, visibility }
 import ./layout { Percent }
 import ./picture { Picture, channels }
-import ./plain_visibility { Design, visibility }
 import ./sprite { Sprite, blended, dimmed }
 
 pub type Ink {

@@ -58,13 +58,13 @@ pub fn carried_place(
   claim (result is not none)
     == (background.bounds().contains(wanted.bounds)
       and given.area.contains(wanted.bounds)
-      and ground.site.is_ground(wanted.bounds)
+      and ground.site.is_on_ground(wanted.bounds)
       and ink.design.is_readable(saved.corner, wanted.brightness))
 
   bounds = sprite.bounds_at(saved.corner)
   brightness = max(saved.brightness, given.min_brightness)
   if not (background.bounds().contains(bounds) and given.area.contains(bounds)) { return none }
-  if not ground.is_under(bounds, background) { return none }
+  if not ground.is_on_ground(bounds, background) { return none }
   if not ink.is_readable(sprite, background, saved.corner, brightness) { return none }
   Place { ..given, bounds, brightness }
 }

@@ -11,6 +11,8 @@ const longest_run = 256
 pub fn pack(totals: [Int]) -> List<u8> {
   require totals.size % channels == 0
   claim is_packing(result, totals)
+
+  // At worst each pixel is a run of its own, with 1 byte for the length and 8 for each of 3 totals.
   claim result.size <= totals.size / channels * 25
 
   var packed = List<u8>(), done = 0

@@ -30,6 +30,9 @@ pub SaveError is Shown {
 pub fn encode(save: Save) -> List<u8> {
   proved require save.history.totals.size % channels == 0
   claim is_encoding(result, save)
+
+  // Every save has 38 bytes: 24 of envelope, 2 for the version, 4 for the screen's size and 8 for
+  // the frames. Then come the elements, and at most one run of 25 bytes for each pixel.
   claim result.size
     <= 38 + elements_bytes(save.elements).size + save.history.totals.size / channels * 25
 

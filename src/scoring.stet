@@ -10,7 +10,7 @@ import ./geometry { Point, Rect, max_pixels }
 import ./layout { Percent }
 import ./ledger { Ledger, full_glow, glow }
 import ./picture { Picture, Subpixel, channels, run_is_contiguous }
-import ./plain_score { Trial, clear_ends_add_nothing, coarse_wear, glow_cost }
+import ./scoring_spec { Trial, clear_ends_add_nothing, coarse_wear, glow_cost }
 import ./sprite { Sprite, blended, dimmed }
 
 // Scores use the top bits of the totals, so that the widest row's sum fits in a 64-bit lane. After

@@ -6,8 +6,8 @@ import ./ink { Ink }
 import ./layout { Layout, Percent }
 import ./ledger { Ledger }
 import ./picture { Picture }
-import ./plain_score { Trial }
 import ./scoring { Patch }
+import ./scoring_spec { Trial }
 import ./sprite { Sprite }
 
 // The best corner that the layout allows, at most `max_shift` away on each axis, where the element
@@ -34,11 +34,11 @@ pub fn best_corner(
 
   claim layout.allows(index, result) and is_near(result, start, max_shift)
   claim result == start or trial.score(result) < trial.score(start)
-  claim result == start or suits(result, brightness, sprite, ink, ground)
+  claim result == start or can_show_at(result, brightness, sprite, ink, ground)
   claim every other: Point {
     if layout.allows(index, other)
         and is_near(other, start, max_shift)
-        and suits(other, brightness, sprite, ink, ground) {
+        and can_show_at(other, brightness, sprite, ink, ground) {
       trial.score(result) <= trial.score(other)
     }
   }
@@ -65,13 +65,14 @@ pub fn best_corner(
   var best = staying
   for at, corner in corners {
     invariant best == staying
-      or (scores[best] < scores[staying] and suits(corners[best], brightness, sprite, ink, ground))
+      or (scores[best] < scores[staying]
+        and can_show_at(corners[best], brightness, sprite, ink, ground))
     invariant every i in 0..at {
-      if suits(corners[i], brightness, sprite, ink, ground) { scores[best] <= scores[i] }
+      if can_show_at(corners[i], brightness, sprite, ink, ground) { scores[best] <= scores[i] }
     }
 
     if ranks[at] < ranks[best]
-        and ground.is_under(sprite.bounds_at(corner), background)
+        and ground.is_on_ground(sprite.bounds_at(corner), background)
         and ink.is_readable(sprite, background, corner, place.brightness) {
       best = at
     }
@@ -107,14 +108,15 @@ fn squared_distance(a: Point, b: Point) -> Int {
   (a.x - b.x).pow(2) + (a.y - b.y).pow(2)
 }
 
-spec fn suits(
+// The element would be readable there, and on its ground.
+pub spec fn can_show_at(
   corner: Point,
   brightness: Percent,
   sprite: Sprite,
   ink: Ink,
   ground: Ground,
 ) -> Bool {
-  ink.design.is_readable(corner, brightness) and ground.site.is_ground(sprite.bounds_at(corner))
+  ink.design.is_readable(corner, brightness) and ground.site.is_on_ground(sprite.bounds_at(corner))
 }
 
 pub spec fn is_near(a: Point, b: Point, max_shift: Int) -> Bool {

@@ -6,7 +6,8 @@ import ./layout { Percent }
 import ./picture { Picture, Subpixel }
 import ./sprite { Sprite, blended, dimmed }
 
-// An element as its caller gave it.
+// What an element's readability is judged by. The sprite is its latest one, and the rest is as its
+// caller first gave it.
 pub spec data Design { sprite: Sprite, background: Picture, start: Point, least_visibility: u8 }
 
 pub spec fn Design.is_readable(self, corner: Point, brightness: Percent) -> Bool {

@@ -7,7 +7,7 @@ import ./picture { Picture, Subpixel }
 // Where an element was given, and how far the background under it may stray from what's there.
 pub spec data Site { background: Picture, given: Rect, leeway: u8 }
 
-pub spec fn Site.is_ground(self, bounds: Rect) -> Bool {
+pub spec fn Site.is_on_ground(self, bounds: Rect) -> Bool {
   opaque
 
   claim if bounds == @given { result }
