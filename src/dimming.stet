@@ -5,8 +5,8 @@
 // background inside the area may be lighter than they are, as a button is. So an element never dims
 // further from the background that it covers, since that would only deepen its ghost.
 
+import ./figure { Figure }
 import ./geometry { Point, Rect, max_pixels }
-import ./ink { Ink }
 import ./layout { Percent, Place }
 import ./ledger { Frames, Ledger, full_glow, glow, max_frames }
 import ./picture { Picture, channels }
@@ -42,26 +42,27 @@ pub fn next_brightness(
 // test may fail it.
 pub fn brightness_after_halving(
   wanted: Percent,
-  sprite: Sprite,
-  ink: Ink,
+  figure: Figure,
   place: Place,
   background: Picture,
 ) -> Percent {
-  proved require place.bounds == sprite.bounds_at(place.bounds.corner())
-  proved require background.bounds().contains(place.bounds)
-  proved require ink.is_for(sprite, background)
+  proved require figure.has_place(place, background)
+  spec design = figure.element.design(background)
+
   claim min(wanted, place.brightness) <= result <= max(wanted, place.brightness)
-  claim result == place.brightness or ink.design.is_readable(place.bounds.corner(), result)
+  claim result == place.brightness or design.is_readable(place.bounds.corner(), result)
 
   var step = wanted - place.brightness
-  max_contrast: i128? = if step < 0 { contrast(sprite, place, background) } else { none }
+  max_contrast: i128? = if step < 0 { contrast(figure.sprite, place, background) } else { none }
   while step != 0 {
     decreases step.abs()
 
     brightness = place.brightness + step
-    if ink.is_readable(sprite, background, place.bounds.corner(), brightness) {
+    if figure.is_readable(place.bounds.corner(), brightness, background) {
       limit = max_contrast else return brightness
-      if contrast(sprite, Place { ..place, brightness }, background) <= limit { return brightness }
+      if contrast(figure.sprite, Place { ..place, brightness }, background) <= limit {
+        return brightness
+      }
     }
 
     step /= 2
@@ -72,28 +73,22 @@ pub fn brightness_after_halving(
 
 // The lowest brightness, from the element's present one up, at which it's readable where it stands.
 // Each is tried in turn, since on a light background a brighter element may be harder to see.
-pub fn lowest_readable_brightness(
-  sprite: Sprite,
-  ink: Ink,
-  place: Place,
-  background: Picture,
-) -> Percent? {
-  proved require place.bounds == sprite.bounds_at(place.bounds.corner())
-  proved require background.bounds().contains(place.bounds)
-  proved require ink.is_for(sprite, background)
+pub fn lowest_readable_brightness(figure: Figure, place: Place, background: Picture) -> Percent? {
+  proved require figure.has_place(place, background)
+  spec design = figure.element.design(background)
+
   claim if result is some(found) {
-    found >= place.brightness and ink.design.is_readable(place.bounds.corner(), found)
+    found >= place.brightness and design.is_readable(place.bounds.corner(), found)
   }
 
   claim every brightness: Percent {
-    if brightness >= place.brightness
-        and ink.design.is_readable(place.bounds.corner(), brightness) {
+    if brightness >= place.brightness and design.is_readable(place.bounds.corner(), brightness) {
       result is some(found) and found <= brightness
     }
   }
 
   for brightness in place.brightness..=100 {
-    if ink.is_readable(sprite, background, place.bounds.corner(), brightness) { return brightness }
+    if figure.is_readable(place.bounds.corner(), brightness, background) { return brightness }
   }
 
   none

@@ -7,7 +7,6 @@
 import ./geometry { Rect }
 import ./ground_spec { Site }
 import ./picture { Picture, Subpixel, channels, run_is_contiguous }
-import ./sprite { Sprite }
 
 // The levels that one channel may have, including both ends.
 data Range { lowest: u8, highest: u8 }
@@ -25,10 +24,6 @@ spec fn is_range_of(range: Range, site: Site, channel: Int) -> Bool {
   site.given.width == 0
     or site.given.height == 0
     or every level: u8 { range.has(level) == site.is_in_range(level, channel) }
-}
-
-pub spec fn Ground.is_for(self, sprite: Sprite, background: Picture) -> Bool {
-  @site.given == sprite.bounds_at(@site.given.corner()) and @site.background == background
 }
 
 pub fn Ground.new(background: Picture, given: Rect, leeway: u8) -> Ground {

@@ -1,14 +1,41 @@
 // Decides which elements carry on from a save, and which start afresh where they're given.
 
-import ./ground { Ground }
-import ./ink { Ink }
+import ./element { Element }
+import ./figure { Figure }
 import ./layout { Layout, Place }
 import ./picture { Picture }
 import ./saving { SavedElement }
-import ./sprite { Sprite }
+import ./welcome { can_all_show, has_places }
+
+// Returns where the elements go, and whether each one carried on.
+pub fn place_from(
+  saved: [SavedElement],
+  background: Picture,
+  elements: [Element],
+  figures: [Figure],
+  given: Layout,
+) -> (Layout, List<Bool>) {
+  proved require figures.size == elements.size and every index, figure in figures {
+    figure.element == elements[index] and figure.background == background
+  }
+
+  proved require given.screen == background.bounds()
+  proved require given.places == elements.map(element => element.first_place())
+  claim result.0.screen == background.bounds() and has_places(figures, result.0.places, background)
+  claim can_all_show(figures, result.0.places, background)
+  claim is_placed_from(saved, result.0.places, result.1, background, elements)
+
+  matches = pair_off(elements.map(element => element.name), saved)
+  var carried = List.filled_by(elements.size, index => {
+    carried_place(figures[index], given.places[index], try matches[index], background)
+  })
+
+  layout = resolve_overlaps(given, edit carried)
+  (layout, carried.map(place => place is not none))
+}
 
 // The saved element that each name matches, if any. Those that share a name pair off in order.
-pub fn pair_off(names: [Text], elements: [SavedElement]) -> List<SavedElement?> {
+fn pair_off(names: [Text], elements: [SavedElement]) -> List<SavedElement?> {
   spec is_same_list = names.size == elements.size
     and every i, name in names { elements[i].name == name }
 
@@ -39,18 +66,11 @@ pub fn pair_off(names: [Text], elements: [SavedElement]) -> List<SavedElement?> 
 }
 
 // Where an element would carry on if no other were in its way. Returns none if it can't.
-pub fn carried_place(
-  given: Place,
-  saved: SavedElement,
-  sprite: Sprite,
-  ink: Ink,
-  ground: Ground,
-  background: Picture,
-) -> Place? {
-  proved require ink.is_for(sprite, background) and ground.is_for(sprite, background)
+fn carried_place(figure: Figure, given: Place, saved: SavedElement, background: Picture) -> Place? {
+  proved require background == figure.background
   spec wanted = Place {
     ..given,
-    bounds: sprite.bounds_at(saved.corner),
+    bounds: figure.sprite.bounds_at(saved.corner),
     brightness: max(saved.brightness, given.min_brightness),
   }
 
@@ -58,20 +78,18 @@ pub fn carried_place(
   claim (result is not none)
     == (background.bounds().contains(wanted.bounds)
       and given.area.contains(wanted.bounds)
-      and ground.site.is_on_ground(wanted.bounds)
-      and ink.design.is_readable(saved.corner, wanted.brightness))
+      and figure.element.can_show_at(saved.corner, wanted.brightness, background))
 
-  bounds = sprite.bounds_at(saved.corner)
+  bounds = figure.sprite.bounds_at(saved.corner)
   brightness = max(saved.brightness, given.min_brightness)
   if not (background.bounds().contains(bounds) and given.area.contains(bounds)) { return none }
-  if not ground.is_on_ground(bounds, background) { return none }
-  if not ink.is_readable(sprite, background, saved.corner, brightness) { return none }
+  if not figure.can_show_at(saved.corner, brightness, background) { return none }
   Place { ..given, bounds, brightness }
 }
 
 // Each element is at its carried place if it has one, and otherwise where it's given. All those
 // that carry on and overlap another lose their carried places at once, until none overlaps.
-pub fn resolve_overlaps(given: Layout, edit carried: [Place?]) -> Layout {
+fn resolve_overlaps(given: Layout, edit carried: [Place?]) -> Layout {
   require carried.size == given.places.size
   proved require every wanted in carried {
     if wanted is some(place) {
@@ -150,6 +168,50 @@ pub fn resolve_overlaps(given: Layout, edit carried: [Place?]) -> Layout {
 
   // allow(slow-guard): one more pass over the elements costs next to nothing.
   Layout.new(given.screen, places) catch _ { panic("each place is allowed, and none overlaps") }
+}
+
+// Each element is as a saved one of its name was, or else as it's given, just as `carried_on` says.
+// If they all still fit, each is just as it was saved.
+pub spec fn is_placed_from(
+  saved: [SavedElement],
+  places: [Place],
+  carried_on: [Bool],
+  background: Picture,
+  elements: [Element],
+) -> Bool {
+  places.size == elements.size
+    and carried_on.size == elements.size
+    and every index, element in elements {
+      if carried_on[index] {
+        any was in saved {
+          was.name == element.name
+            and places[index].bounds.corner() == was.corner
+            and places[index].brightness == max(was.brightness, element.min_brightness)
+        }
+      } else {
+        places[index] == element.first_place()
+      }
+    }
+    and (not all_still_fit(saved, background, elements) or every index, was in saved {
+      carried_on[index]
+        and places[index].bounds.corner() == was.corner
+        and places[index].brightness == was.brightness
+    })
+}
+
+// The same names are in the same order, and as they were saved the elements break no rule.
+pub spec fn all_still_fit(saved: [SavedElement], background: Picture, elements: [Element]) -> Bool {
+  saved.size == elements.size and every i, element in elements {
+    bounds = element.sprite.bounds_at(saved[i].corner)
+    saved[i].name == element.name
+      and saved[i].brightness >= element.min_brightness
+      and background.bounds().contains(bounds)
+      and element.area.contains(bounds)
+      and element.can_show_at(saved[i].corner, saved[i].brightness, background)
+      and every j in 0..i {
+        not bounds.overlaps(elements[j].sprite.bounds_at(saved[j].corner))
+      }
+  }
 }
 
 // Another element wanted part of this one's carried place, or has started afresh on it.

@@ -1,14 +1,12 @@
 // Chooses where an element goes next.
 
+import ./figure { Figure }
 import ./geometry { Pixels, Point, Rect, max_pixels }
-import ./ground { Ground }
-import ./ink { Ink }
-import ./layout { Layout, Percent }
+import ./layout { Layout }
 import ./ledger { Ledger }
 import ./picture { Picture }
 import ./scoring { Patch }
 import ./scoring_spec { Trial }
-import ./sprite { Sprite }
 
 // The best corner that the layout allows, at most `max_shift` away on each axis, where the element
 // is readable and on its ground. A tie goes to the nearest, so an element only moves if that's
@@ -16,29 +14,25 @@ import ./sprite { Sprite }
 pub fn best_corner(
   layout: Layout,
   index: Size,
-  sprite: Sprite,
-  ink: Ink,
-  ground: Ground,
+  figure: Figure,
   background: Picture,
   ledger: Ledger,
   max_shift: Pixels,
 ) -> Point {
   proved require layout.screen == ledger.screen.bounds() and layout.screen == background.bounds()
   proved require index < layout.places.size
-  proved require layout.places[index].bounds
-    == sprite.bounds_at(layout.places[index].bounds.corner())
-  proved require ink.is_for(sprite, background) and ground.is_for(sprite, background)
+  proved require figure.has_place(layout.places[index], background)
   spec start = layout.places[index].bounds.corner()
   spec brightness = layout.places[index].brightness
-  spec trial = Trial { ledger, background, sprite, brightness }
+  spec trial = Trial { ledger, background, sprite: figure.sprite, brightness }
 
   claim layout.allows(index, result) and is_near(result, start, max_shift)
   claim result == start or trial.score(result) < trial.score(start)
-  claim result == start or can_show_at(result, brightness, sprite, ink, ground)
+  claim result == start or figure.element.can_show_at(result, brightness, background)
   claim every other: Point {
     if layout.allows(index, other)
         and is_near(other, start, max_shift)
-        and can_show_at(other, brightness, sprite, ink, ground) {
+        and figure.element.can_show_at(other, brightness, background) {
       trial.score(result) <= trial.score(other)
     }
   }
@@ -56,7 +50,7 @@ pub fn best_corner(
   if corners == [here] { return here }
 
   // allow(slow-guard): checking a corner costs next to nothing beside scoring it.
-  scores = Patch.new(ledger, background, window).scores(sprite, place.brightness, corners)
+  scores = Patch.new(ledger, background, window).scores(figure.sprite, place.brightness, corners)
   ranks = List.filled_by(corners.size, at => (scores[at], squared_distance(corners[at], here)))
 
   // The ground and readability each take another pass, so they're only tested for a new best
@@ -66,14 +60,14 @@ pub fn best_corner(
   for at, corner in corners {
     invariant best == staying
       or (scores[best] < scores[staying]
-        and can_show_at(corners[best], brightness, sprite, ink, ground))
+        and figure.element.can_show_at(corners[best], brightness, background))
     invariant every i in 0..at {
-      if can_show_at(corners[i], brightness, sprite, ink, ground) { scores[best] <= scores[i] }
+      if figure.element.can_show_at(corners[i], brightness, background) {
+        scores[best] <= scores[i]
+      }
     }
 
-    if ranks[at] < ranks[best]
-        and ground.is_on_ground(sprite.bounds_at(corner), background)
-        and ink.is_readable(sprite, background, corner, place.brightness) {
+    if ranks[at] < ranks[best] and figure.can_show_at(corner, place.brightness, background) {
       best = at
     }
   }
@@ -106,17 +100,6 @@ fn squared_distance(a: Point, b: Point) -> Int {
   claim result >= 0 and if a == b { result == 0 }
 
   (a.x - b.x).pow(2) + (a.y - b.y).pow(2)
-}
-
-// The element would be readable there, and on its ground.
-pub spec fn can_show_at(
-  corner: Point,
-  brightness: Percent,
-  sprite: Sprite,
-  ink: Ink,
-  ground: Ground,
-) -> Bool {
-  ink.design.is_readable(corner, brightness) and ground.site.is_on_ground(sprite.bounds_at(corner))
 }
 
 pub spec fn is_near(a: Point, b: Point, max_shift: Int) -> Bool {

@@ -1,10 +1,11 @@
 // What the welcome screen looks like, and how a part of it is redrawn.
 
+import ./figure { Figure }
 import ./geometry { Rect }
 import ./layout { Layout, Place }
 import ./ledger { Ledger }
 import ./picture { Picture, Subpixel }
-import ./sprite { Sprite, paint, painted_level }
+import ./sprite { paint, painted_level }
 
 // A subpixel shows the element that covers it, at that element's brightness, or else the
 // background.
@@ -12,21 +13,27 @@ pub spec fn is_welcome_level(
   level: u8,
   spot: Subpixel,
   background: Picture,
-  sprites: [Sprite],
+  figures: [Figure],
   places: [Place],
 ) -> Bool {
   behind = background.level(spot)
-  places.size <= sprites.size
+  places.size <= figures.size
     and (level == behind or any place in places { spot.is_in(place.bounds) })
     and every index, place in places {
-      if spot.is_in(place.bounds) { level == painted_level(sprites[index], place, spot, behind) }
+      if spot.is_in(place.bounds) {
+        level == painted_level(figures[index].sprite, place, spot, behind)
+      }
     }
 }
 
-// Each sprite has a place, of its own size.
-pub spec fn has_places(sprites: [Sprite], places: [Place]) -> Bool {
-  sprites.size == places.size and every index, place in places {
-    place.bounds == sprites[index].bounds_at(place.bounds.corner())
+pub spec fn has_places(figures: [Figure], places: [Place], background: Picture) -> Bool {
+  figures.size == places.size
+    and every index, place in places { figures[index].has_place(place, background) }
+}
+
+pub spec fn can_all_show(figures: [Figure], places: [Place], background: Picture) -> Bool {
+  figures.size == places.size and every index, place in places {
+    figures[index].element.can_show_at(place.bounds.corner(), place.brightness, background)
   }
 }
 
@@ -35,16 +42,16 @@ pub fn redraw(
   edit ledger: Ledger,
   part: Rect,
   background: Picture,
-  sprites: [Sprite],
+  figures: [Figure],
   layout: Layout,
 ) {
   require background.bounds().contains(part), ledger.screen.bounds().contains(part)
-  proved require has_places(sprites, layout.places)
+  proved require has_places(figures, layout.places, background)
   claim ledger.has_same_wear(old ledger) and ledger.has_settled_only_changes(old ledger)
   claim every spot: Subpixel {
     level = ledger.screen.level(spot)
     if spot.is_in(part) {
-      is_welcome_level(level, spot, background, sprites, layout.places)
+      is_welcome_level(level, spot, background, figures, layout.places)
     } else if ledger.screen.has(spot) {
       level == (old ledger).screen.level(spot)
     }
@@ -55,11 +62,11 @@ pub fn redraw(
     invariant every spot: Subpixel {
       level = canvas.level(spot.relative_to(part.x, part.y))
       if spot.is_in(part) {
-        is_welcome_level(level, spot, background, sprites, layout.places[..index])
+        is_welcome_level(level, spot, background, figures, layout.places[..index])
       }
     }
 
-    paint(edit canvas, part, sprites[index], place)
+    paint(edit canvas, part, figures[index].sprite, place)
   }
 
   ledger.draw(canvas, part.corner())
@@ -70,12 +77,12 @@ pub spec fn is_welcome_outside(
   parts: [Rect],
   screen: Picture,
   background: Picture,
-  sprites: [Sprite],
+  figures: [Figure],
   places: [Place],
 ) -> Bool {
   every spot: Subpixel {
     if screen.has(spot) and is_outside(parts, spot) {
-      is_welcome_level(screen.level(spot), spot, background, sprites, places)
+      is_welcome_level(screen.level(spot), spot, background, figures, places)
     }
   }
 }
@@ -94,7 +101,7 @@ spec fn is_outside(parts: [Rect], spot: Subpixel) -> Bool {
 pub proof fn a_change_is_local(
   screen: Picture,
   background: Picture,
-  sprites: [Sprite],
+  figures: [Figure],
   before: [Place],
   after: [Place],
   index: Size,
@@ -104,8 +111,8 @@ pub proof fn a_change_is_local(
   claim every spot: Subpixel {
     level = screen.level(spot)
     is_elsewhere = not spot.is_in(before[index].bounds) and not spot.is_in(after[index].bounds)
-    if is_elsewhere and is_welcome_level(level, spot, background, sprites, before) {
-      is_welcome_level(level, spot, background, sprites, after)
+    if is_elsewhere and is_welcome_level(level, spot, background, figures, before) {
+      is_welcome_level(level, spot, background, figures, after)
     }
   }
 }
