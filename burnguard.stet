@@ -12,20 +12,16 @@ must not panic
 import ./src/choosing { choose_save, is_newest }
 import ./src/dimming { lowest_readable_brightness }
 import ./src/element { can_start, given_layout }
-import ./src/figure { Figure, figures_of }
 import ./src/geometry
 import ./src/ghost { render_ghost }
-import ./src/layout { Layout }
-import ./src/ledger { Ledger, changes_add_up, max_frames, wear_from }
+import ./src/layout
+import ./src/ledger { Ledger, max_frames, wear_from }
 import ./src/picture { already_shows }
 import ./src/placing { all_still_fit, is_placed_from, place_from }
-import ./src/rebalancing { dim_and_move, is_best_step, is_good_step }
+import ./src/rebalancing { is_best_step, is_good_step, step_elements }
 import ./src/saving { Save, SavedElement, decode, encode }
 import ./src/sprite
-import ./src/welcome {
-  a_change_is_local, can_all_show, has_places, is_same_outside, is_welcome_level,
-  is_welcome_outside, redraw,
-}
+import ./src/welcome { Welcome, is_same_outside }
 
 pub type Pixels = geometry.Pixels
 pub type Point = geometry.Point
@@ -52,23 +48,13 @@ pub type NoUsableSave = choosing.NoUsableSave
 pub type HalfLife = ghost.HalfLife
 pub type Forecast = ghost.Forecast
 
-pub type Guard {
-  background: Picture,
-  figures: List<Figure>,
-  layout: Layout,
-  ledger: Ledger,
-  pub readonly is_in_session: Bool = false,
-}
-  // The layout's rules are about the real screen and the real elements.
-  claim @layout.screen == @background.bounds() and @screen().bounds() == @background.bounds()
-  claim has_places(@figures, @places(), @background)
-
-  // Every element is readable and on its ground, where it is and as bright as it is.
-  claim can_all_show(@figures, @places(), @background)
+pub type Guard { welcome: Welcome, ledger: Ledger, pub readonly is_in_session: Bool = false }
+  // The rules about elements are claims on Welcome and its Layout. They're about the real screen.
+  claim @screen().bounds() == @welcome.background.bounds()
 
   // Outside a session, the screen shows the elements just as `places` reports them.
   claim every spot: Subpixel {
-    if not @is_in_session and @background.has(spot) { @shows_welcome_at(spot) }
+    if not @is_in_session and @screen().has(spot) { @shows_welcome_at(spot) }
   }
 
   // Only `advance` changes a total, or the count of frames.
@@ -78,16 +64,16 @@ pub type Guard {
   claim every method { @ledger.has_settled_only_changes(old @ledger) }
 
   // The background never changes, and nor do any element's name and limits.
-  claim every method { @background == old @background }
+  claim every method { @welcome.background == old @welcome.background }
   claim every method { has_same_limits(@places(), (old self).places()) }
   claim every method {
-    every i, was in old @figures {
-      @figures[i].element == Element { ..was.element, sprite: @figures[i].sprite }
+    every i, was in old @welcome.figures {
+      @welcome.figures[i].element == Element { ..was.element, sprite: @welcome.figures[i].sprite }
     }
   }
 
   // Only `set_sprite` changes a sprite, or what it takes for an element to be readable.
-  claim every method except [set_sprite] { identical(@figures, old @figures) }
+  claim every method except [set_sprite] { identical(@welcome.figures, old @welcome.figures) }
 
   // Nothing moves or dims while a customer is using the screen.
   claim every method {
@@ -101,7 +87,7 @@ pub type Guard {
 
   // A wholly clear element waits just as it is for its next sprite, which nothing can foresee.
   claim every method except [set_sprite] {
-    every i, figure in @figures {
+    every i, figure in @welcome.figures {
       if figure.sprite.is_clear() { @places()[i] == (old self).places()[i] }
     }
   }
@@ -128,7 +114,7 @@ pub fn Guard.new(take background: Picture, elements: [Element]) -> Guard fails L
   }
 
   ledger = Ledger.new(background)
-  start(background, elements, ledger)
+  start(Welcome.as_given(background, elements), ledger)
 }
 
 // Like `new`, for a display that's already worn. The graphics needn't be the ones that wore it.
@@ -140,15 +126,7 @@ pub fn Guard.resume(take background: Picture, elements: [Element], take history:
   claim (fails HistoryError) == not history.is_possible(background)
 
   ledger = Ledger.resume(background, history)
-  start(background, elements, ledger)
-}
-
-fn start(take background: Picture, elements: [Element], take ledger: Ledger) -> Guard {
-  proved require ledger.screen == background
-
-  layout = given_layout(background, elements)
-  figures = figures_of(background, elements)
-  assemble(background, figures, layout, ledger)
+  start(Welcome.as_given(background, elements), ledger)
 }
 
 pub data Restored {
@@ -191,35 +169,16 @@ pub fn Guard.restore(take background: Picture, elements: [Element], saves: [List
   (choice, refusals) = choose_save(saves, background)
   Save { history, elements: saved } = take choice.save
 
-  figures = figures_of(background, elements)
-  (layout, carried_on) = place_from(saved, background, elements, figures, given)
   ledger = Ledger.resume(background, history) catch _ { panic("a usable save's wear is possible") }
-  guard = assemble(background, figures, layout, ledger)
-  Restored { guard, used: choice.index, refusals, carried_on }
-}
-
-fn assemble(
-  take background: Picture,
-  take figures: List<Figure>,
-  take layout: Layout,
-  take ledger: Ledger,
-) -> Guard {
-  proved require ledger.screen == background and layout.screen == background.bounds()
-  proved require has_places(figures, layout.places, background)
-  proved require can_all_show(figures, layout.places, background)
-  claim result.background == background and identical(result.figures, figures)
-  claim result.places() == layout.places and result.ledger.has_same_wear(old ledger)
-  claim not result.is_in_session
-
-  redraw(edit ledger, background.bounds(), background, figures, layout)
-  Guard { background, figures, layout, ledger }
+  (welcome, carried_on) = place_from(saved, background, elements, given)
+  Restored { guard: start(welcome, ledger), used: choice.index, refusals, carried_on }
 }
 
 // What the display should be showing. This is the picture whose frames are counted.
 pub fn Guard.screen(self) -> read Picture { @ledger.screen }
 
 // Each element's position and brightness, in the order in which the elements were given.
-pub fn Guard.places(self) -> [Place] { @layout.places }
+pub fn Guard.places(self) -> [Place] { @welcome.places() }
 
 // How many frames have been counted.
 pub fn Guard.frames(self) -> Frames { @ledger.frames }
@@ -246,17 +205,18 @@ pub fn Guard.history(self) -> History {
 
 // The wear, and each element's name, position and brightness, as bytes to keep across a restart.
 pub fn Guard.save(self) -> List<u8> {
-  claim decode(result, @background) returns saved and @is_saved_as(saved)
+  claim decode(result, @welcome.background) returns saved and @is_saved_as(saved)
   claim every given: List<Element> {
-    if @is_made_of(@background, given) and decode(result, @background) returns saved {
-      all_still_fit(saved.elements, @background, given)
+    if @is_made_of(@welcome.background, given)
+        and decode(result, @welcome.background) returns saved {
+      all_still_fit(saved.elements, @welcome.background, given)
     }
   }
 
-  elements = List.filled_by(@figures.size, index => {
-    place = @layout.places[index]
+  elements = List.filled_by(@welcome.figures.size, index => {
+    place = @places()[index]
     SavedElement {
-      name: @figures[index].name,
+      name: @welcome.figures[index].name,
       corner: place.bounds.corner(),
       brightness: place.brightness,
     }
@@ -290,79 +250,18 @@ pub fn Guard.advance(edit self, frames: Frames) fails TooManyFrames {
 pub fn Guard.rebalance(edit self, policy: Policy = Policy {}) -> List<Rect> {
   claim if old @is_in_session { result.is_empty() and identical(self, old self) }
   claim is_same_outside(result, @screen(), (old self).screen())
-  claim every i, was in (old self).places() {
-    is_good_step(was, @places()[i], @figures[i].sprite, @background, old @ledger, policy)
+  claim every i in 0..@places().size {
+    is_good_step(i, old @welcome, @places(), old @ledger, policy)
   }
 
-  claim every i, figure in @figures {
-    @is_in_session
-      or is_best_step(i, (old self).places(), @places(), figure, @background, old @ledger, policy)
+  claim every i in 0..@places().size {
+    @is_in_session or is_best_step(i, old @welcome, @places(), old @ledger, policy)
   }
 
   if @is_in_session { return [] }
 
-  var parts = List<Rect>()
-  for index in 0..@figures.size {
-    // Guard's own rules about the places hold after each element's step.
-    invariant has_places(@figures, @layout.places, @background)
-    invariant can_all_show(@figures, @layout.places, @background)
-    invariant every i, was in (old self).places() {
-      now = @layout.places[i]
-      if i < index and not @figures[i].sprite.is_clear() {
-        is_good_step(was, now, @figures[i].sprite, @background, @ledger, policy)
-      } else {
-        now == was
-      }
-    }
-
-    invariant every i in 0..index {
-      is_best_step(
-        i,
-        (old self).places(),
-        @layout.places,
-        @figures[i],
-        @background,
-        @ledger,
-        policy,
-      )
-    }
-
-    invariant every part in parts { @layout.screen.contains(part) }
-
-    // The parts cover all that's out of date on the screen.
-    invariant is_welcome_outside(parts, @ledger.screen, @background, @figures, @layout.places)
-
-    spec earlier = @layout.places
-    before = @layout.places[index]
-    dim_and_move(edit @layout, index, @figures[index], @background, @ledger, policy)
-    after = @layout.places[index]
-
-    // Only a part that covers the old place and the new one has to be redrawn.
-    proof a_change_is_local(@ledger.screen, @background, @figures, earlier, @layout.places, index)
-    if after != before { parts.push(before.bounds.union(after.bounds)) }
-  }
-
-  for done, part in parts {
-    invariant is_welcome_outside(
-      parts[done..],
-      @ledger.screen,
-      @background,
-      @figures,
-      @layout.places,
-    )
-
-    invariant every spot: Subpixel {
-      level = @ledger.screen.level(spot)
-      if @background.has(spot) and level != (old @ledger).screen.level(spot) {
-        is_welcome_level(level, spot, @background, @figures, @layout.places)
-      }
-    }
-
-    spec so_far = @ledger
-    redraw(edit @ledger, part, @background, @figures, @layout)
-    proof changes_add_up(old @ledger, so_far, @ledger)
-  }
-
+  parts = step_elements(edit @welcome, @ledger, policy)
+  @welcome.redraw_parts(edit @ledger, parts)
   parts
 }
 
@@ -390,9 +289,9 @@ pub fn Guard.set_sprite(edit self, index: Int, take graphic: Sprite) -> Rect? fa
 
   claim every i, was in (old self).places() { i == index or @places()[i] == was }
   claim if fails { identical(self, old self) }
-  claim every i, was in old @figures {
+  claim every i, was in old @welcome.figures {
     if succeeds {
-      @figures[i].sprite == if i == index { graphic } else { was.sprite }
+      @welcome.figures[i].sprite == if i == index { graphic } else { was.sprite }
     }
   }
 
@@ -404,20 +303,19 @@ pub fn Guard.set_sprite(edit self, index: Int, take graphic: Sprite) -> Rect? fa
     part == @places()[index].bounds and is_same_outside([part], @screen(), (old self).screen())
   }
 
-  place = @layout.places.get(index) else fail :no_such_element
+  place = @places().get(index) else fail :no_such_element
   (bounds, corner) = (place.bounds, place.bounds.corner())
   if graphic.bounds_at(corner) != bounds { fail :wrong_size }
 
   // The element may have moved or dimmed in a way that only suited the old sprite.
-  figure = @figures[index].with_sprite(graphic, @background)
-  brightness = lowest_readable_brightness(figure, place, @background) else fail :unreadable
+  figure = @welcome.figures[index].with_sprite(graphic, @welcome.background)
+  brightness = lowest_readable_brightness(figure, place, @welcome.background) else fail :unreadable
 
-  @layout.set_brightness(index, brightness)
-  @figures[index] = figure
+  @welcome.set_figure(index, figure, brightness)
   if @is_in_session { return none }
 
   before = @ledger.screen.cropped(bounds)
-  redraw(edit @ledger, bounds, @background, @figures, @layout)
+  @welcome.redraw(edit @ledger, bounds)
   if already_shows(@ledger.screen, bounds, before, corner) { none } else { bounds }
 }
 
@@ -452,7 +350,7 @@ pub fn Guard.draw(edit self, content: Picture, at: Point) fails DrawError {
 
   // Outside a session, an element could be redrawn over it at any time.
   if not @is_in_session { fail :no_session }
-  if not @layout.screen.contains(content.bounds().moved_to(at)) { fail :off_screen }
+  if not @screen().bounds().contains(content.bounds().moved_to(at)) { fail :off_screen }
   @ledger.draw(content, at)
 }
 
@@ -462,11 +360,20 @@ pub fn Guard.end_session(edit self) {
 
   if not @is_in_session { return }
   @is_in_session = false
-  redraw(edit @ledger, @layout.screen, @background, @figures, @layout)
+  @welcome.redraw(edit @ledger, @welcome.background.bounds())
+}
+
+fn start(take welcome: Welcome, take ledger: Ledger) -> Guard {
+  proved require ledger.screen == welcome.background
+  claim identical(result.welcome, welcome) and not result.is_in_session
+  claim result.ledger.has_same_wear(old ledger)
+
+  welcome.redraw(edit ledger, welcome.background.bounds())
+  Guard { welcome, ledger }
 }
 
 pub spec fn Guard.shows_welcome_at(self, spot: Subpixel) -> Bool {
-  is_welcome_level(@screen().level(spot), spot, @background, @figures, @places())
+  @welcome.has_level(@screen().level(spot), spot)
 }
 
 pub spec fn Guard.wear(self, spot: Subpixel) -> Int { @ledger.wear(spot) }
@@ -475,9 +382,9 @@ pub spec fn Guard.has_history(self, history: History) -> Bool { @ledger.has_hist
 
 spec fn Guard.is_saved_as(self, saved: Save) -> Bool {
   @has_history(saved.history)
-    and saved.elements.size == @figures.size
+    and saved.elements.size == @welcome.figures.size
     and every index, element in saved.elements {
-      element.name == @figures[index].name
+      element.name == @welcome.figures[index].name
         and element.corner == @places()[index].bounds.corner()
         and element.brightness == @places()[index].brightness
     }
@@ -492,16 +399,14 @@ pub spec fn Guard.is_as_given(self, background: Picture, elements: [Element]) ->
 
 // It has these graphics and these limits, wherever the elements have got to.
 pub spec fn Guard.is_made_of(self, background: Picture, elements: [Element]) -> Bool {
-  @background == background
-    and @places().size == elements.size
-    and every index, figure in @figures { figure.element == elements[index] }
+  @welcome.is_made_of(background, elements)
 }
 
 // There's such an element, of the sprite's size, and it would be readable where it stands at that
 // brightness, which is no less than it has.
 spec fn Guard.can_take(self, index: Int, graphic: Sprite, brightness: Percent) -> Bool {
   place = @places().get(index) else return false
-  figure = @figures.get(index) else return false
+  figure = @welcome.figures.get(index) else return false
   corner = place.bounds.corner()
   graphic.bounds_at(corner) == place.bounds
     and brightness >= place.brightness

@@ -1,37 +1,32 @@
 // Decides which elements carry on from a save, and which start afresh where they're given.
 
 import ./element { Element }
-import ./figure { Figure }
+import ./figure { Figure, figures_of }
 import ./layout { Layout, Place }
 import ./picture { Picture }
 import ./saving { SavedElement }
-import ./welcome { can_all_show, has_places }
+import ./welcome { Welcome }
 
-// Returns where the elements go, and whether each one carried on.
+// Returns the welcome screen, and whether each element carried on.
 pub fn place_from(
   saved: [SavedElement],
-  background: Picture,
+  take background: Picture,
   elements: [Element],
-  figures: [Figure],
   given: Layout,
-) -> (Layout, List<Bool>) {
-  proved require figures.size == elements.size and every index, figure in figures {
-    figure.element == elements[index] and figure.background == background
-  }
-
+) -> (Welcome, List<Bool>) {
   proved require given.screen == background.bounds()
   proved require given.places == elements.map(element => element.first_place())
-  claim result.0.screen == background.bounds() and has_places(figures, result.0.places, background)
-  claim can_all_show(figures, result.0.places, background)
-  claim is_placed_from(saved, result.0.places, result.1, background, elements)
+  claim result.0.is_made_of(background, elements)
+  claim is_placed_from(saved, result.0.places(), result.1, background, elements)
 
+  figures = figures_of(background, elements)
   matches = pair_off(elements.map(element => element.name), saved)
   var carried = List.filled_by(elements.size, index => {
     carried_place(figures[index], given.places[index], try matches[index], background)
   })
 
   layout = resolve_overlaps(given, edit carried)
-  (layout, carried.map(place => place is not none))
+  (Welcome.new(background, figures, layout), carried.map(place => place is not none))
 }
 
 // The saved element that each name matches, if any. Those that share a name pair off in order.

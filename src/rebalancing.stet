@@ -1,14 +1,12 @@
 // Dims and moves each element in turn, and says what makes such a step a good one.
 
 import ./dimming { brightness_after_halving, next_brightness, wear_lead }
-import ./figure { Figure }
 import ./geometry { Pixels, Point, Rect }
-import ./layout { Layout, Percent, Place }
+import ./layout { Percent, Place }
 import ./ledger { Frames, Ledger }
-import ./picture { Picture }
-import ./scoring_spec { Trial, a_clear_sprite_scores_nothing }
-import ./shifting { best_corner, is_near }
-import ./sprite { Sprite }
+import ./scoring_spec { a_clear_sprite_scores_nothing }
+import ./shifting { best_corner, is_near, trial_of }
+import ./welcome { Welcome, a_change_is_local }
 
 // How much one call of `rebalance` may do.
 pub data Policy {
@@ -23,69 +21,89 @@ pub data Policy {
   full_dim_lead: Frames = 500 * 3600 * 60,
 }
 
-pub fn dim_and_move(
-  edit layout: Layout,
-  index: Size,
-  figure: Figure,
-  background: Picture,
-  ledger: Ledger,
-  policy: Policy,
-) {
-  require index < layout.places.size
-  proved require layout.screen == ledger.screen.bounds() and layout.screen == background.bounds()
-  proved require figure.has_place(layout.places[index], background)
-  proved require figure.element.can_show_at(
-    layout.places[index].bounds.corner(),
-    layout.places[index].brightness,
-    background,
-  )
-  claim layout.differs_only_at(index, old layout)
-  claim if figure.sprite.is_clear() { layout.places == (old layout).places }
-  claim figure.element.can_show_at(
-    layout.places[index].bounds.corner(),
-    layout.places[index].brightness,
-    background,
-  )
-  claim is_good_step(
-    (old layout).places[index],
-    layout.places[index],
-    figure.sprite,
-    background,
-    ledger,
-    policy,
-  )
+// Gives each element one step. Returns the parts of the screen that are then out of date.
+pub fn step_elements(edit welcome: Welcome, ledger: Ledger, policy: Policy) -> List<Rect> {
+  proved require ledger.screen.bounds() == welcome.background.bounds()
+  proved require welcome.is_shown_outside([], ledger.screen)
+  claim has_stepped(welcome.figures.size, old welcome, welcome, ledger, policy)
+  claim every part in result { welcome.background.bounds().contains(part) }
+  claim welcome.is_shown_outside(result, ledger.screen)
 
-  claim is_best_step(index, (old layout).places, layout.places, figure, background, ledger, policy)
+  var parts = List<Rect>()
+  for index in 0..welcome.figures.size {
+    invariant has_stepped(index, old welcome, welcome, ledger, policy)
+    invariant every part in parts { welcome.background.bounds().contains(part) }
+    invariant welcome.is_shown_outside(parts, ledger.screen)
 
-  before = layout.places[index]
+    spec earlier = welcome
+    before = welcome.places()[index]
+    dim_and_move(edit welcome, index, ledger, policy)
+    after = welcome.places()[index]
+
+    // Only a part that covers the old place and the new one has to be redrawn.
+    proof a_change_is_local(ledger.screen, earlier, welcome, index)
+    if after != before { parts.push(before.bounds.union(after.bounds)) }
+  }
+
+  parts
+}
+
+fn dim_and_move(edit welcome: Welcome, index: Size, ledger: Ledger, policy: Policy) {
+  require index < welcome.figures.size
+  proved require ledger.screen.bounds() == welcome.background.bounds()
+  claim welcome.has_same_figures(old welcome)
+  claim welcome.layout.differs_only_at(index, (old welcome).layout)
+  claim if welcome.figures[index].sprite.is_clear() { welcome.places() == (old welcome).places() }
+  claim is_good_step(index, old welcome, welcome.places(), ledger, policy)
+  claim is_best_step(index, old welcome, welcome.places(), ledger, policy)
+
+  figure = welcome.figures[index]
+  place = welcome.places()[index]
 
   // It would seem unworn, and so brighten, though its lit sprite may be back in a moment.
   if figure.sprite.is_clear() {
-    spec trial = Trial { ledger, background, sprite: figure.sprite, brightness: before.brightness }
-
-    proof a_clear_sprite_scores_nothing(trial)
+    proof a_clear_sprite_scores_nothing(trial_of(welcome, index, place.brightness, ledger))
     return
   }
 
-  lead = wear_lead(ledger, figure.sprite, before)
-  wanted = next_brightness(before, lead, policy.full_dim_lead, policy.max_dim_step)
-  layout.set_brightness(index, brightness_after_halving(wanted, figure, before, background))
+  lead = wear_lead(ledger, figure.sprite, place)
+  wanted = next_brightness(place, lead, policy.full_dim_lead, policy.max_dim_step)
+  brightness = brightness_after_halving(wanted, figure, place, welcome.background)
+  welcome.set_brightness(index, brightness)
 
   // The move comes second, since which position is best depends on the brightness.
-  corner = best_corner(layout, index, figure, background, ledger, policy.max_shift)
-  layout.move(index, corner)
+  corner = best_corner(welcome, index, ledger, policy.max_shift)
+  welcome.move(index, corner)
+}
+
+// The first `count` elements have taken their steps. The rest, and any clear ones, are as they
+// were.
+spec fn has_stepped(
+  count: Int,
+  before: Welcome,
+  after: Welcome,
+  ledger: Ledger,
+  policy: Policy,
+) -> Bool {
+  after.has_same_figures(before)
+    and every i, was in before.places() {
+      if i >= count or before.figures[i].sprite.is_clear() { after.places()[i] == was }
+    }
+    and every i in 0..count { is_good_step(i, before, after.places(), ledger, policy) }
+    and every i in 0..count { is_best_step(i, before, after.places(), ledger, policy) }
 }
 
 // It keeps to the policy, and only moves to a place that scores better, at the new brightness.
 pub spec fn is_good_step(
-  was: Place,
-  now: Place,
-  sprite: Sprite,
-  background: Picture,
+  index: Int,
+  before: Welcome,
+  after: [Place],
   ledger: Ledger,
   policy: Policy,
 ) -> Bool {
-  trial = Trial { ledger, background, sprite, brightness: now.brightness }
+  was = before.places().get(index) else return false
+  now = after.get(index) else return false
+  trial = trial_of(before, index, now.brightness, ledger)
   (from, to) = (was.bounds.corner(), now.bounds.corner())
   (now.brightness - was.brightness).abs() <= policy.max_dim_step
     and is_near(to, from, policy.max_shift)
@@ -95,20 +113,18 @@ pub spec fn is_good_step(
 // No place that's free, in reach, readable and on its ground scores better than the one it took.
 pub spec fn is_best_step(
   index: Int,
-  before: [Place],
+  before: Welcome,
   after: [Place],
-  figure: Figure,
-  background: Picture,
   ledger: Ledger,
   policy: Policy,
 ) -> Bool {
-  was = before.get(index) else return false
+  was = before.places().get(index) else return false
   now = after.get(index) else return false
-  trial = Trial { ledger, background, sprite: figure.sprite, brightness: now.brightness }
+  trial = trial_of(before, index, now.brightness, ledger)
   every corner: Point {
-    if is_free(index, corner, before, after, background.bounds())
+    if is_free(index, corner, before.places(), after, before.background.bounds())
         and is_near(corner, was.bounds.corner(), policy.max_shift)
-        and figure.element.can_show_at(corner, now.brightness, background) {
+        and before.can_show(index, corner, now.brightness) {
       trial.score(now.bounds.corner()) <= trial.score(corner)
     }
   }

@@ -1,42 +1,35 @@
 // Chooses where an element goes next.
 
-import ./figure { Figure }
 import ./geometry { Pixels, Point, Rect, max_pixels }
-import ./layout { Layout }
+import ./layout { Percent }
 import ./ledger { Ledger }
-import ./picture { Picture }
 import ./scoring { Patch }
 import ./scoring_spec { Trial }
+import ./welcome { Welcome }
 
 // The best corner that the layout allows, at most `max_shift` away on each axis, where the element
 // is readable and on its ground. A tie goes to the nearest, so an element only moves if that's
 // better than staying.
-pub fn best_corner(
-  layout: Layout,
-  index: Size,
-  figure: Figure,
-  background: Picture,
-  ledger: Ledger,
-  max_shift: Pixels,
-) -> Point {
-  proved require layout.screen == ledger.screen.bounds() and layout.screen == background.bounds()
-  proved require index < layout.places.size
-  proved require figure.has_place(layout.places[index], background)
-  spec start = layout.places[index].bounds.corner()
-  spec brightness = layout.places[index].brightness
-  spec trial = Trial { ledger, background, sprite: figure.sprite, brightness }
+pub fn best_corner(welcome: Welcome, index: Size, ledger: Ledger, max_shift: Pixels) -> Point {
+  proved require index < welcome.figures.size
+  proved require ledger.screen.bounds() == welcome.background.bounds()
+  spec start = welcome.places()[index].bounds.corner()
+  spec brightness = welcome.places()[index].brightness
+  spec trial = trial_of(welcome, index, brightness, ledger)
 
-  claim layout.allows(index, result) and is_near(result, start, max_shift)
+  claim welcome.layout.allows(index, result) and is_near(result, start, max_shift)
   claim result == start or trial.score(result) < trial.score(start)
-  claim result == start or figure.element.can_show_at(result, brightness, background)
+  claim result == start or welcome.can_show(index, result, brightness)
   claim every other: Point {
-    if layout.allows(index, other)
+    if welcome.layout.allows(index, other)
         and is_near(other, start, max_shift)
-        and figure.element.can_show_at(other, brightness, background) {
+        and welcome.can_show(index, other, brightness) {
       trial.score(result) <= trial.score(other)
     }
   }
 
+  Welcome { background, figures, layout } = welcome
+  figure = figures[index]
   place = layout.places[index]
   here = place.bounds.corner()
   window = place.bounds.grown(max_shift, layout.screen).intersection(place.area) else return here
@@ -59,12 +52,9 @@ pub fn best_corner(
   var best = staying
   for at, corner in corners {
     invariant best == staying
-      or (scores[best] < scores[staying]
-        and figure.element.can_show_at(corners[best], brightness, background))
+      or (scores[best] < scores[staying] and welcome.can_show(index, corners[best], brightness))
     invariant every i in 0..at {
-      if figure.element.can_show_at(corners[i], brightness, background) {
-        scores[best] <= scores[i]
-      }
+      if welcome.can_show(index, corners[i], brightness) { scores[best] <= scores[i] }
     }
 
     if ranks[at] < ranks[best] and figure.can_show_at(corner, place.brightness, background) {
@@ -100,6 +90,14 @@ fn squared_distance(a: Point, b: Point) -> Int {
   claim result >= 0 and if a == b { result == 0 }
 
   (a.x - b.x).pow(2) + (a.y - b.y).pow(2)
+}
+
+// What one element's places are scored by, at that brightness.
+pub spec fn trial_of(welcome: Welcome, index: Int, brightness: Percent, ledger: Ledger) -> Trial {
+  require 0 <= index < welcome.figures.size
+
+  sprite = welcome.figures[index].sprite
+  Trial { ledger, background: welcome.background, sprite, brightness }
 }
 
 pub spec fn is_near(a: Point, b: Point, max_shift: Int) -> Bool {
