@@ -14,15 +14,17 @@ import ./src/dimming { lowest_readable_brightness }
 import ./src/element { can_start, given_layout }
 import ./src/geometry
 import ./src/ghost { render_ghost }
-import ./src/layout
+import ./src/layout { has_only_brightened, has_same_limits }
 import ./src/ledger { Ledger, max_frames, wear_from }
 import ./src/picture { already_shows }
-import ./src/placing { all_still_fit, is_placed_from, place_from }
+import ./src/placing { all_still_fit, are_saved_from, is_placed_from, place_from, saved_elements }
 import ./src/rebalancing { is_best_step, is_good_step, step_elements }
 import ./src/saving { Save, SavedElement, decode, encode }
 import ./src/sprite
 import ./src/welcome { Welcome, is_same_outside }
 
+pub type Element = element.Element
+pub type Policy = rebalancing.Policy
 pub type Pixels = geometry.Pixels
 pub type Point = geometry.Point
 pub type Rect = geometry.Rect
@@ -32,11 +34,9 @@ pub type Picture = picture.Picture
 pub type Subpixel = picture.Subpixel
 pub type WrongByteCount = picture.WrongByteCount
 pub type Sprite = sprite.Sprite
-pub type Element = element.Element
 pub type Percent = layout.Percent
 pub type Place = layout.Place
 pub type LayoutError = layout.LayoutError
-pub type Policy = rebalancing.Policy
 pub type Frames = ledger.Frames
 pub type Wear = ledger.Wear
 pub type TooManyFrames = ledger.TooManyFrames
@@ -117,62 +117,16 @@ pub fn Guard.new(take background: Picture, elements: [Element]) -> Guard fails L
   start(Welcome.as_given(background, elements), ledger)
 }
 
-// Like `new`, for a display that's already worn. The graphics needn't be the ones that wore it.
-pub fn Guard.resume(take background: Picture, elements: [Element], take history: History) -> Guard
-    fails LayoutError | HistoryError {
-  claim succeeds == (can_start(background, elements) and history.is_possible(background))
-  claim if succeeds { result.is_as_given(background, elements) }
-  claim if succeeds { result.has_history(history) }
-  claim (fails HistoryError) == not history.is_possible(background)
+fn start(take welcome: Welcome, take ledger: Ledger) -> Guard {
+  proved require ledger.screen == welcome.background
+  claim identical(result.welcome, welcome) and not result.is_in_session
+  claim result.ledger.has_same_wear(old ledger)
 
-  ledger = Ledger.resume(background, history)
-  start(Welcome.as_given(background, elements), ledger)
+  welcome.redraw(edit ledger, welcome.background.bounds())
+  Guard { welcome, ledger }
 }
 
-pub data Restored {
-  guard: Guard,
-  // The position in the list of the save that was used.
-  used: Size,
-  // Each unusable save, in order. One that's just older isn't here.
-  refusals: List<Refusal>,
-  // For each element, whether it carried on from the save, or else started afresh.
-  carried_on: List<Bool>,
-}
-
-// Carries on from the usable save with the most frames. The graphics needn't be the ones that it
-// was saved with. An element that can't carry on starts where it's given, fully lit.
-pub fn Guard.restore(take background: Picture, elements: [Element], saves: [List<u8>]) -> Restored
-    fails LayoutError | NoUsableSave {
-  claim terminates
-  claim (fails LayoutError) == not can_start(background, elements)
-  claim succeeds
-    == (can_start(background, elements)
-      and any bytes in saves { decode(bytes, background) returns _ })
-  claim if succeeds {
-    result.guard.is_made_of(background, elements) and not result.guard.is_in_session
-  }
-
-  claim if succeeds { is_newest(result.used, saves, background) }
-  claim if succeeds {
-    save = decode(saves[result.used], background)
-    result.guard.has_history(save.history)
-      and is_placed_from(
-        save.elements,
-        result.guard.places(),
-        result.carried_on,
-        background,
-        elements,
-      )
-  }
-
-  given = given_layout(background, elements)
-  (choice, refusals) = choose_save(saves, background)
-  Save { history, elements: saved } = take choice.save
-
-  ledger = Ledger.resume(background, history) catch _ { panic("a usable save's wear is possible") }
-  (welcome, carried_on) = place_from(saved, background, elements, given)
-  Restored { guard: start(welcome, ledger), used: choice.index, refusals, carried_on }
-}
+// These calls only read the guard.
 
 // What the display should be showing. This is the picture whose frames are counted.
 pub fn Guard.screen(self) -> read Picture { @ledger.screen }
@@ -196,39 +150,12 @@ pub fn Guard.wear_at(self, x: Int, y: Int) -> Wear? {
   @ledger.wear_at(x, y)
 }
 
-// Every total, to save for `resume`.
-pub fn Guard.history(self) -> History {
-  claim @has_history(result)
-
-  @ledger.history()
-}
-
-// The wear, and each element's name, position and brightness, as bytes to keep across a restart.
-pub fn Guard.save(self) -> List<u8> {
-  claim decode(result, @welcome.background) returns saved and @is_saved_as(saved)
-  claim every given: List<Element> {
-    if @is_made_of(@welcome.background, given)
-        and decode(result, @welcome.background) returns saved {
-      all_still_fit(saved.elements, @welcome.background, given)
-    }
-  }
-
-  elements = List.filled_by(@welcome.figures.size, index => {
-    place = @places()[index]
-    SavedElement {
-      name: @welcome.figures[index].name,
-      corner: place.bounds.corner(),
-      brightness: place.brightness,
-    }
-  })
-
-  encode(Save { history: @ledger.history(), elements })
-}
-
 // How a plain backdrop is expected to look on the worn display.
 pub fn Guard.ghost(self, forecast: Forecast = Forecast {}) -> Picture {
   render_ghost(@ledger, forecast)
 }
+
+// These calls keep the welcome screen going.
 
 // Counts more frames of what's on the screen now, in constant time. Count the frames that have
 // passed before any call that changes the screen.
@@ -281,10 +208,14 @@ pub SpriteError is Shown {
 // Gives the element at that position in the list a new sprite of the same size. It stays where it
 // is, and brightens only as far as it has to, to be readable. Returns its rectangle, or none if no
 // pixel of the screen changed. During a session none does, and the sprite appears at its end.
+// The sprite's parameter has to stay `graphic`, since callers may label the argument with that
+// name.
 pub fn Guard.set_sprite(edit self, index: Int, take graphic: Sprite) -> Rect? fails SpriteError {
-  claim succeeds == any brightness: Percent { (old self).can_take(index, graphic, brightness) }
+  claim succeeds == any brightness: Percent { (old @welcome).can_take(index, graphic, brightness) }
   claim every brightness: Percent {
-    if (old self).can_take(index, graphic, brightness) { @places()[index].brightness <= brightness }
+    if (old @welcome).can_take(index, graphic, brightness) {
+      @places()[index].brightness <= brightness
+    }
   }
 
   claim every i, was in (old self).places() { i == index or @places()[i] == was }
@@ -318,6 +249,8 @@ pub fn Guard.set_sprite(edit self, index: Int, take graphic: Sprite) -> Rect? fa
   @welcome.redraw(edit @ledger, bounds)
   if already_shows(@ledger.screen, bounds, before, corner) { none } else { bounds }
 }
+
+// These calls are for a customer's session.
 
 // Hands the screen to the caller, for a customer or to blank it. The elements hold still until
 // `end_session`. Sessions don't nest, so it's safe to call this at every touch.
@@ -363,14 +296,88 @@ pub fn Guard.end_session(edit self) {
   @welcome.redraw(edit @ledger, @welcome.background.bounds())
 }
 
-fn start(take welcome: Welcome, take ledger: Ledger) -> Guard {
-  proved require ledger.screen == welcome.background
-  claim identical(result.welcome, welcome) and not result.is_in_session
-  claim result.ledger.has_same_wear(old ledger)
+// These calls carry the wear across a restart.
 
-  welcome.redraw(edit ledger, welcome.background.bounds())
-  Guard { welcome, ledger }
+// The wear, and each element's name, position and brightness, as bytes to keep across a restart.
+pub fn Guard.save(self) -> List<u8> {
+  claim decode(result, @welcome.background) returns saved
+    and @has_history(saved.history)
+    and are_saved_from(saved.elements, @welcome)
+  claim every given: List<Element> {
+    if @is_made_of(@welcome.background, given)
+        and decode(result, @welcome.background) returns saved {
+      all_still_fit(saved.elements, @welcome.background, given)
+    }
+  }
+
+  encode(Save { history: @ledger.history(), elements: saved_elements(@welcome) })
 }
+
+pub data Restored {
+  guard: Guard,
+  // The position in the list of the save that was used.
+  used: Size,
+  // Each unusable save, in order. One that's just older isn't here.
+  refusals: List<Refusal>,
+  // For each element, whether it carried on from the save, or else started afresh.
+  carried_on: List<Bool>,
+}
+
+// Carries on from the usable save with the most frames. The graphics needn't be the ones that it
+// was saved with. An element that can't carry on starts where it's given, fully lit.
+pub fn Guard.restore(take background: Picture, elements: [Element], saves: [List<u8>]) -> Restored
+    fails LayoutError | NoUsableSave {
+  claim terminates
+  claim (fails LayoutError) == not can_start(background, elements)
+  claim succeeds
+    == (can_start(background, elements)
+      and any bytes in saves { decode(bytes, background) returns _ })
+  claim if succeeds {
+    result.guard.is_made_of(background, elements) and not result.guard.is_in_session
+  }
+
+  claim if succeeds { is_newest(result.used, saves, background) }
+  claim if succeeds {
+    save = decode(saves[result.used], background)
+    result.guard.has_history(save.history)
+      and is_placed_from(
+        save.elements,
+        result.guard.places(),
+        result.carried_on,
+        background,
+        elements,
+      )
+  }
+
+  given = given_layout(background, elements)
+  (choice, refusals) = choose_save(saves, background)
+  Save { history, elements: saved } = take choice.save
+
+  ledger = Ledger.resume(background, history) catch _ { panic("a usable save's wear is possible") }
+  (welcome, carried_on) = place_from(saved, background, elements, given)
+  Restored { guard: start(welcome, ledger), used: choice.index, refusals, carried_on }
+}
+
+// Every total, to save for `resume`.
+pub fn Guard.history(self) -> History {
+  claim @has_history(result)
+
+  @ledger.history()
+}
+
+// Like `new`, for a display that's already worn. The graphics needn't be the ones that wore it.
+pub fn Guard.resume(take background: Picture, elements: [Element], take history: History) -> Guard
+    fails LayoutError | HistoryError {
+  claim succeeds == (can_start(background, elements) and history.is_possible(background))
+  claim if succeeds { result.is_as_given(background, elements) }
+  claim if succeeds { result.has_history(history) }
+  claim (fails HistoryError) == not history.is_possible(background)
+
+  ledger = Ledger.resume(background, history)
+  start(Welcome.as_given(background, elements), ledger)
+}
+
+// These are the terms that a caller's own claims can use, as those in proved.stet do.
 
 pub spec fn Guard.shows_welcome_at(self, spot: Subpixel) -> Bool {
   @welcome.has_level(@screen().level(spot), spot)
@@ -379,16 +386,6 @@ pub spec fn Guard.shows_welcome_at(self, spot: Subpixel) -> Bool {
 pub spec fn Guard.wear(self, spot: Subpixel) -> Int { @ledger.wear(spot) }
 
 pub spec fn Guard.has_history(self, history: History) -> Bool { @ledger.has_history(history) }
-
-spec fn Guard.is_saved_as(self, saved: Save) -> Bool {
-  @has_history(saved.history)
-    and saved.elements.size == @welcome.figures.size
-    and every index, element in saved.elements {
-      element.name == @welcome.figures[index].name
-        and element.corner == @places()[index].bounds.corner()
-        and element.brightness == @places()[index].brightness
-    }
-}
 
 pub spec fn Guard.is_as_given(self, background: Picture, elements: [Element]) -> Bool {
   not @is_in_session and @is_made_of(background, elements) and every index, element in elements {
@@ -400,28 +397,4 @@ pub spec fn Guard.is_as_given(self, background: Picture, elements: [Element]) ->
 // It has these graphics and these limits, wherever the elements have got to.
 pub spec fn Guard.is_made_of(self, background: Picture, elements: [Element]) -> Bool {
   @welcome.is_made_of(background, elements)
-}
-
-// There's such an element, of the sprite's size, and it would be readable where it stands at that
-// brightness, which is no less than it has.
-spec fn Guard.can_take(self, index: Int, graphic: Sprite, brightness: Percent) -> Bool {
-  place = @places().get(index) else return false
-  figure = @welcome.figures.get(index) else return false
-  corner = place.bounds.corner()
-  graphic.bounds_at(corner) == place.bounds
-    and brightness >= place.brightness
-    and figure.is_readable_with(graphic, corner, brightness)
-}
-
-spec fn has_same_limits(after: [Place], before: [Place]) -> Bool {
-  after.size == before.size and every index, place in before {
-    after[index].area == place.area and after[index].min_brightness == place.min_brightness
-  }
-}
-
-// No element has moved or dimmed.
-spec fn has_only_brightened(after: [Place], before: [Place]) -> Bool {
-  after.size == before.size and every index, place in before {
-    after[index].bounds == place.bounds and after[index].brightness >= place.brightness
-  }
 }

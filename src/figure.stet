@@ -95,12 +95,3 @@ pub spec fn Figure.has_place(self, place: Place, background: Picture) -> Bool {
     and place.area == @element.area
     and place.min_brightness == @element.min_brightness
 }
-
-pub spec fn Figure.is_readable_with(
-  self,
-  sprite: Sprite,
-  corner: Point,
-  brightness: Percent,
-) -> Bool {
-  Element { ..@element, sprite }.design(@background).is_readable(corner, brightness)
-}

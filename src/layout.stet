@@ -85,3 +85,16 @@ pub spec fn Layout.differs_only_at(self, index: Size, before: Layout) -> Bool {
   changed = Place { ..was, bounds: moved, brightness: now.brightness }
   @screen == before.screen and @places == before.places.with_item_at(index, changed)
 }
+
+pub spec fn has_same_limits(after: [Place], before: [Place]) -> Bool {
+  after.size == before.size and every index, place in before {
+    after[index].area == place.area and after[index].min_brightness == place.min_brightness
+  }
+}
+
+// No element has moved or dimmed.
+pub spec fn has_only_brightened(after: [Place], before: [Place]) -> Bool {
+  after.size == before.size and every index, place in before {
+    after[index].bounds == place.bounds and after[index].brightness >= place.brightness
+  }
+}

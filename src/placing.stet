@@ -1,4 +1,5 @@
-// Decides which elements carry on from a save, and which start afresh where they're given.
+// Notes where the elements are for a save, and decides which of them carry on from one. The rest
+// start afresh where they're given.
 
 import ./element { Element }
 import ./figure { Figure, figures_of }
@@ -6,6 +7,15 @@ import ./layout { Layout, Place }
 import ./picture { Picture }
 import ./saving { SavedElement }
 import ./welcome { Welcome }
+
+pub fn saved_elements(welcome: Welcome) -> List<SavedElement> {
+  claim are_saved_from(result, welcome)
+
+  List.filled_by(welcome.figures.size, index => {
+    Place { bounds, brightness, .. } = welcome.places()[index]
+    SavedElement { name: welcome.figures[index].name, corner: bounds.corner(), brightness }
+  })
+}
 
 // Returns the welcome screen, and whether each element carried on.
 pub fn place_from(
@@ -163,6 +173,14 @@ fn resolve_overlaps(given: Layout, edit carried: [Place?]) -> Layout {
 
   // allow(slow-guard): one more pass over the elements costs next to nothing.
   Layout.new(given.screen, places) catch _ { panic("each place is allowed, and none overlaps") }
+}
+
+pub spec fn are_saved_from(saved: [SavedElement], welcome: Welcome) -> Bool {
+  saved.size == welcome.figures.size and every index, element in saved {
+    element.name == welcome.figures[index].name
+      and element.corner == welcome.places()[index].bounds.corner()
+      and element.brightness == welcome.places()[index].brightness
+  }
 }
 
 // Each element is as a saved one of its name was, or else as it's given, just as `carried_on` says.

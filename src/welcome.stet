@@ -6,7 +6,7 @@ import ./geometry { Point, Rect }
 import ./layout { Layout, LayoutError, Percent, Place }
 import ./ledger { Ledger, changes_add_up }
 import ./picture { Picture, Subpixel }
-import ./sprite { paint, painted_level }
+import ./sprite { Sprite, paint, painted_level }
 
 pub type Welcome {
   pub readonly background: Picture,
@@ -134,12 +134,23 @@ pub spec fn Welcome.can_show(self, index: Int, corner: Point, brightness: Percen
   figure.element.can_show_at(corner, brightness, @background)
 }
 
-pub spec fn has_places(figures: [Figure], places: [Place], background: Picture) -> Bool {
+// There's such an element, of the sprite's size, and it would be readable where it stands at that
+// brightness, which is no less than it has.
+pub spec fn Welcome.can_take(self, index: Int, sprite: Sprite, brightness: Percent) -> Bool {
+  place = @places().get(index) else return false
+  figure = @figures.get(index) else return false
+  corner = place.bounds.corner()
+  sprite.bounds_at(corner) == place.bounds
+    and brightness >= place.brightness
+    and Element { ..figure.element, sprite }.design(@background).is_readable(corner, brightness)
+}
+
+spec fn has_places(figures: [Figure], places: [Place], background: Picture) -> Bool {
   figures.size == places.size
     and every index, place in places { figures[index].has_place(place, background) }
 }
 
-pub spec fn can_all_show(figures: [Figure], places: [Place], background: Picture) -> Bool {
+spec fn can_all_show(figures: [Figure], places: [Place], background: Picture) -> Bool {
   figures.size == places.size and every index, place in places {
     figures[index].element.can_show_at(place.bounds.corner(), place.brightness, background)
   }
