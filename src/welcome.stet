@@ -92,7 +92,8 @@ pub fn Welcome.redraw(self, edit ledger: Ledger, part: Rect) {
       }
     }
 
-    paint(edit canvas, part, @figures[index].sprite, place)
+    // Testing the place first saves reading every figure for each small part.
+    if place.bounds.overlaps(part) { paint(edit canvas, part, @figures[index].sprite, place) }
   }
 
   ledger.draw(canvas, part.corner())
