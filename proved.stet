@@ -185,7 +185,7 @@ pub fn a_new_sprite_is_as_though_given(
 
 // A clock can't be left out of date if it may fade away, or if it's where it was given.
 pub fn an_element_that_may_fade_or_is_unmoved_never_refuses_a_change(
-  edit guard: Guard,
+  take guard: Guard,
   background: Picture,
   elements: [Element],
   index: Size,
@@ -202,7 +202,7 @@ pub fn an_element_that_may_fade_or_is_unmoved_never_refuses_a_change(
 
 // Nor can it be if its whole area is one plain color, however it has moved and dimmed.
 pub fn a_plain_area_never_refuses_a_change(
-  edit guard: Guard,
+  take guard: Guard,
   background: Picture,
   elements: [Element],
   index: Size,
