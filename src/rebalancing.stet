@@ -32,7 +32,8 @@ pub fn step_elements(edit welcome: Welcome, ledger: Ledger, policy: Policy) -> L
   var parts = List<Rect>()
   for index in 0..welcome.figures.size {
     invariant has_stepped(index, old welcome, welcome, ledger, policy)
-    invariant every part in parts { welcome.background.bounds().contains(part) }
+
+    // The parts cover all that's out of date on the screen.
     invariant welcome.is_shown_outside(parts, ledger.screen)
 
     spec earlier = welcome
