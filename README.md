@@ -1,14 +1,17 @@
 # burnguard
 
-A Stet package that tallies how long each screen pixel has glowed, then shifts and dims a kiosk's
-fixed graphics to spread the wear. It can also preview the ghost image that the wear will leave.
+A kiosk shows the same welcome screen all year, and its brightest shapes slowly burn into the
+display. This Stet package tallies how long each pixel has glowed, and shifts and dims the screen's
+fixed graphics to spread that wear. It can also preview the *ghost*, which is the image that the
+wear will leave.
 
 It uses no clock, file or device. You tell it how many frames have passed and when a customer comes
-and goes, and you send `guard.screen().levels` (rows of RGB bytes) to the display.
+and goes, and you send `guard.screen().levels`, which is rows of RGB bytes, to the display.
 
-## Using it
+## Getting started
 
-Add it with `stet add PATH_TO_THIS_FOLDER kiosk/burnguard`.
+In your project, run `stet add PATH_TO_THIS_FOLDER kiosk/burnguard`. Then save this program as
+main.stet, and run it with `stet run main.stet`. It guards one logo on a black screen.
 
 ```stet
 import kiosk/burnguard { Color, Element, Guard, Picture, Point, Rect, Sprite }
@@ -39,31 +42,189 @@ fn main() {
 }
 ```
 
-That prints `redraw 102 x 42` and `red wear 6502500`. Each frame adds the square of a channel's level
-to its total. **Call `advance` before any call that changes the screen,** since it counts what's on
-the screen at that moment.
+That prints `redraw 102 x 42` and `red wear 6502500`. **Call `advance` before any call that changes
+the screen,** since it counts what's on the screen at that moment.
 
-| Call | What it does | At 1920 x 1080 |
-|-|-|-|
-| `Guard.new(background, elements)` | Draws the welcome screen. Fails if an element starts off the screen, outside its area or on another. | |
-| `advance(frames)` | Counts frames, and touches no pixels. | a few ns |
-| `rebalance(policy)` | Moves and dims the elements a little, and returns the parts that it redrew. | 22 ms |
-| `set_sprite(index, sprite)` | Gives one element a new sprite, and returns the part to redraw, if any. | 0.1 to 2 ms for 200 x 80 |
-| `begin_session()`, `end_session()` | Hold the elements still, and then bring the welcome screen back. | |
-| `draw(picture, at)` | Shows your own picture during a session. | 0.3 to 7 ms |
-| `screen()`, `places()`, `frames()`, `wear_at(x, y)` | Read the state. | |
-| `ghost(forecast)` | Renders the expected ghost image, today or some frames ahead. | 22 ms |
-| `save()`, `Guard.restore(background, elements, saves)` | Carry the totals and the elements across a power cut, as bytes. | see below |
-| `history()`, `Guard.resume(background, elements, history)` | Carry just the totals across a restart, as plain data for you to save. | 15 ms |
+To see what the package does for a display, run the demo from this folder. In about ten seconds, it
+simulates a year at a locker with and without rebalancing. It saves the welcome screen and both
+ghosts as PPM files.
 
-The times are from bench/, on one server core, with graphics over a quarter of the screen. Counting
-every frame would take 5 ms a frame there. Keeping the elements readable adds about a tenth to that
-time for `rebalance`. A Guard holds 30 bytes for each pixel of the screen, and about 7 for each pixel
-of its sprites.
+    stet build demo/main.stet -o tmp/demo
+    tmp/demo tmp/pictures
 
-`Policy` (in burnguard.stet) sets the size of each step and how soon elements dim. `Forecast` (in
-src/ghost.stet) sets how fast the panel ages. Both are optional, and their defaults are rough figures
-for 60 frames a second, and not measurements of a panel.
+## The words that this page uses
+
+**Wear.** A *subpixel* is one pixel's red, green or blue channel, and has a *level* from 0 to 255.
+Each frame adds the square of its level to its *total*, which measures its wear.
+
+**Elements.** The welcome screen is a *background*, or page, with *elements* drawn over it. An
+element has a bitmap called its *sprite*, an *area* that it stays inside, and a minimum brightness.
+It starts where it's *given*, and *fully lit*, at 100% brightness. A *rebalance* moves and dims each
+element by one small step. A place is *in reach* if one step gets there, and *free* if it's on the
+screen, inside the element's area and under no other element.
+
+**Sessions and saves.** During a *session*, a customer is using the screen and you draw on it. A
+*save* is bytes that carry the wear across a restart. After one, an element either *carries on* from
+where it was, or *starts afresh* where it's given, fully lit.
+
+**Readable.** An element never moves, dims or brightens into the background, unless you allow it.
+- A pixel's *visibility* is the largest difference, among its three channels, between the level
+  shown and the background's. Its *given* visibility is what it has where you gave it, fully lit.
+- An element's *ink* is those pixels whose given visibility is at least half of the greatest in that
+  element. So soft edges, and a backing that matches the page, needn't stay visible.
+- An element is *readable* when each pixel of its ink has at least the element's `least_visibility`,
+  or its own given visibility if that's smaller. So every element starts readable.
+- The `least_visibility` is from 0 to 255, and is 48 unless you give one. With 0, the element may
+  fade away, which spreads the wear best.
+
+**On its ground.** An element keeps to the kind of background that you put it on, so it doesn't hide
+the page's own text or stick to a bright band.
+- For each channel, take the lowest and the highest background level under the element's whole
+  rectangle, where you gave it. Widen that range by the element's `leeway` at both ends.
+- The element is *on its ground* where every background level under its whole rectangle, clear
+  pixels included, is in its channel's range. An empty rectangle always is.
+- The `leeway` is from 0 to 255, and is 32 unless you give one. With 255, any background will do.
+
+## What's proved
+
+These hold for any screen and any elements, after any calls. The claims are in burnguard.stet and
+src/, and proved.stet restates the main ones a pixel at a time. An element's sprite here is the
+latest one that was accepted. [The calls](#the-calls) are listed below.
+
+**Wear**
+- `wear_at` and `history` give exactly what counting every frame of `screen()` would, and no total
+  overflows.
+- `advance` counts all of its frames, or fails and counts none if the count would pass its limit.
+  That the limit is 74,000 years, at 60 frames a second, is only tested.
+- `resume` never refuses a Guard's own history for a screen of that size, and keeps its totals.
+- The totals are stored in small rectangles, called tiles. A call rewrites a tile's totals only if
+  it changes a pixel there.
+
+**The welcome screen**
+- No two elements share a pixel. Each stays on the screen, inside the area that it was given, and
+  at or above its minimum brightness. `new` accepts exactly the layouts that start that way.
+- Outside a session, `screen()` is exactly the given background with each sprite blended over it,
+  where and as bright as `places()` reports. So no solid pixel is hidden, or below its minimum.
+- Every element is readable. That protects only its ink, as [the warnings](#what-to-watch-for) say.
+- Every element is on its ground. So one that's given on a plain color never covers a pixel that
+  differs from that color, in any channel, by more than its leeway.
+- Only `rebalance` moves or dims an element. It reports every pixel that it changes, and keeps
+  within the policy's steps. Only it and `set_sprite` brighten one.
+- `rebalance` leaves a wholly clear element exactly as it is, in position and brightness.
+- Outside a session, `rebalance` gives each element in turn the best of the places that are free, in
+  reach, on its ground and readable at its new brightness. It moves only if that's better than
+  staying. The best place has the lowest sum, over its subpixels, of the wear that the element adds
+  in a frame times the wear that's already there, [rounded](#what-to-watch-for).
+
+**Sessions**
+- No call moves or dims an element during a session, and `rebalance` then changes nothing at all.
+- Only `begin_session` begins a session, and only `end_session` ends one. In between, only `draw`
+  changes the screen. It accepts any picture that fits, and changes just the pixels under it to that
+  picture's.
+
+**New sprites**
+- `set_sprite` succeeds exactly when the element exists, and the sprite is of its size and would be
+  readable where it stands, at some brightness from its present one up to 100. The element takes the
+  lowest of those. If the call fails, the Guard is exactly as it was.
+- A sprite of the right size is never refused if the element's whole area is one plain color, if its
+  `least_visibility` is 0, or if it's where you gave it.
+- `set_sprite` replaces just that element's sprite, and no other call changes a sprite. It changes
+  no position, name, limit or total, nor the count of frames or another element's brightness.
+- It returns none exactly when no pixel of the screen changed. Otherwise it returns the element's
+  rectangle, and no pixel outside that changed.
+
+**Saves**
+- A Guard's own save is always usable. Restoring it with the same background and elements gives the
+  same frames, totals, places and welcome screen, and every element carries on.
+- A save that's cut short, has bytes added at its end, or has any one byte changed is never used.
+- Whatever the bytes, `restore` ends without a panic, and any Guard that it gives is outside a
+  session and keeps every rule here.
+- `restore` fails only if `new` would refuse the layout, or no save is usable. It uses the earliest
+  usable save with the most frames, and keeps that one's frames and totals exactly.
+- An element that's reported to carry on has the position and brightness of a saved element with
+  the same name, brightened to its minimum if need be. Any other is where it's given, fully lit.
+- A save's totals take at most 25 bytes a pixel.
+
+**Panics**
+- No call panics, unless memory runs out or an argument fails one of the checks below.
+
+The proofs stop at `screen()`. They can't know that you send it to the display, count the right
+number of frames, or begin a session when a customer arrives. They say nothing of time or memory.
+
+## What's only tested
+
+Tests check the following, and no proof does.
+
+- When `rebalance` dims or brightens an element, by how much, and how ties between places are broken.
+  Random runs compare each choice of brightness and position with a plain search.
+- That dimming never adds to an element's contrast with the background that it covers.
+- The ghost image, against its formula in double precision.
+- That many small moves add up to more even wear and a fainter ghost, in a few examples.
+- That a restored Guard answers later calls just as the saved one would. Random runs and a year of
+  nightly restarts compare the two.
+- Which elements carry on when the graphics have changed, and how those that share a name then pair
+  off.
+- That a save of an unknown version is unusable, and the reasons that `restore` gives.
+- The byte layout, that the same contents give the same bytes, and the sizes and times below.
+- That a save that's half written over another is refused. That rests on a 64-bit checksum.
+- The three examples on this page, which test/readme.sh runs. It tries the restart example on every
+  pair of good, torn, unreadable and missing files.
+- The defaults of `Element`, `Policy` and `Forecast`, which case of an error is given and its words,
+  and making a `Picture`.
+
+## What's checked at run time
+
+A number outside its type is a panic, such as a negative count of frames, or a coordinate that's
+negative or over 65,535. So an area may hang off the screen's right or bottom, but not its left or
+top. Breaking a `require` of `Picture` or `Rect` is a panic too, such as asking for a row or a part
+that isn't wholly inside the picture.
+
+## What to watch for
+
+- **A faint part of a sprite can vanish,** since only its ink has to stay visible. So make a faint
+  caption beside a bright logo an element of its own. Ink is judged where you first put the element,
+  so a new sprite that matches the background there can vanish too.
+- **An element that's given on a busy background may still cover details of similar colors,** since
+  its ground goes by levels alone. One that's given on even a single white pixel of a dark page may
+  cover the page's white text.
+- **A busy background, or a picture behind an element, may leave it few places to go,** or none. One
+  pixel that's out of its range rules a place out, and a greater leeway frees it. One pixel of ink
+  that matches the background rules a place out too.
+- **Bright lettering whose area is a whole dark button on a bright page doesn't dim,** since its
+  wear is compared only with the pixels just outside its area. It does if its area is a pixel
+  smaller on each side.
+- **Saves can be large,** since only neighbors along a row that are equally worn share their bytes.
+  At 1920 x 1080, a photograph over the whole screen can make every later save about 52 MB, even if
+  it's only shown once. An element that roams makes them large too. After a year of hourly
+  rebalances, lettering of 203 x 49 gave 32 MB with the screen as its area, and 1.1 MB with 40
+  pixels to spare on each side.
+- Places are compared on rounded wear. So after a year, an element may move to one that's more worn,
+  by up to about four frames of white for each subpixel. The totals stay exact.
+- A forecast extends each subpixel's mean rate since the display was new, even after the graphics
+  change. So just after `set_sprite`, `resume` or `restore` with a new logo, it deepens the old
+  logo's ghost, and shows none for the new one.
+
+## The calls
+
+| Call | What it does |
+|-|-|
+| `Guard.new(background, elements)` | It draws the welcome screen, or fails if an element starts off the screen, outside its area or on another. |
+| `advance(frames)` | It counts frames, and touches no pixels. |
+| `rebalance(policy)` | It moves and dims the elements a little, and returns the parts that it redrew. |
+| `set_sprite(index, sprite)` | It gives one element a new sprite, and returns the part to redraw, if any. |
+| `begin_session()`, `end_session()` | They hold the elements still, and then bring the welcome screen back. |
+| `draw(picture, at)` | It shows your own picture during a session. |
+| `screen()`, `places()`, `frames()`, `wear_at(x, y)` | They read the state. |
+| `ghost(forecast)` | It renders the expected ghost, today or some frames ahead. |
+| `save()`, `Guard.restore(background, elements, saves)` | They carry the totals and the elements across a power cut, as bytes. |
+| `history()`, `Guard.resume(background, elements, history)` | They carry just the totals across a restart, as plain data for you to save. |
+
+`rebalance` halves a step of brightness, up or down and perhaps to nothing, until it leaves the
+element readable where it stands. The element then takes the best place at that new brightness.
+
+`Policy` (in src/rebalancing.stet) sets the size of each step and how soon elements dim. `Forecast`
+(in src/ghost.stet) sets how fast the panel ages. Both are optional, and their defaults are rough
+figures for 60 frames a second, and not measurements of a panel. `Element` is in src/element.stet.
 
 ## Carrying on after a power cut
 
@@ -158,88 +319,15 @@ and totals are always kept whole, and the guard starts outside a session.
 1. Elements are matched to saved ones by `name`, which is empty unless you give one. Those that
    share a name, even the empty one, pair off in order. Saved ones left over are ignored.
 2. A matched element takes its saved top left corner and its saved brightness, raised to its minimum
-   if need be. It *carries on* if it's then on the screen, inside its area, on its ground and
-   readable.
-3. Every other element *starts afresh*: where it's given, fully lit.
+   if need be. It carries on if it's then on the screen, inside its area, on its ground and readable.
+3. Every other element starts afresh.
 4. Then all the elements that carry on and overlap any other start afresh instead, all at once. This
    repeats until none overlaps.
-
-| At 1920 x 1080 | Bytes | `save` | `restore` |
-|-|-|-|-|
-| Equally worn, except for 640 x 324 of noise | 5,366,314 | 40 to 65 ms | 40 ms |
-| The same, with that tenth in 16 full-height stripes | 5,778,039 | 40 ms | 40 ms |
-| No two neighbors equally worn, with four elements | 51,840,063 | 95 ms | 60 ms, or 95 ms from two saves |
-
-These are from test/full_hd.stet and bench/, on one server core where `rebalance` takes 40 ms. Only
-neighbors along a row that are equally worn share their bytes, so **a photograph over the whole
-screen can make every later save about 52 MB,** even if it's only shown once. Besides the bytes
-themselves, saving and restoring each need up to about 50 bytes of memory a pixel while they run.
-
-### The byte layout
-
-Numbers are unsigned and big-endian, except that a *varint* is LEB128: seven bits in each byte,
-lowest first, with the top bit set if another byte follows.
-
-| Bytes | Field |
-|-|-|
-| 8 | `BURNSAVE`, in ASCII |
-| 8 | The length of the whole save |
-| 2 | The version, which is 1 |
-| 2, 2 | The screen's width and height |
-| 8 | The count of frames |
-| varint | The count of elements |
-| varint, n, 2, 2, 1 | For each element: its name's length n, its name in UTF-8, x, y and its brightness in percent |
-| 1, 8, 8, 8 | For each run of equally worn pixels: its length less one, and their red, green and blue totals |
-| 8 | The CRC-64/XZ of all the bytes before it |
-
-The runs cover the screen exactly, left to right and then top to bottom, and go on from one row to
-the next. Each is as long as it can be, up to 256 pixels. Later versions will keep the first three
-fields and the last. The checksum catches accidents, and not forgery.
-
-## Every element stays on its ground
-
-An element keeps to the kind of background that you put it on, so it doesn't hide the page's own
-text or stick to a bright band.
-
-- Each `Element` has a `leeway`, from 0 to 255. It's 32 unless you give one. With 255, the element
-  may cover any background.
-- For each channel, take the lowest and the highest background level under the element's whole
-  rectangle, where you gave it. Widen that range by the leeway at both ends.
-- The element is *on its ground* where every background level under its whole rectangle, clear
-  pixels included, is in its channel's range. An empty rectangle always is.
-
-This goes by levels alone. So **an element that's given on a busy background may still cover details
-of similar colors,** and one that's given on even a single white pixel of a dark page may cover the
-page's white text. And **a picture behind an element may leave it fewer places,** or none, since one
-pixel that's out of range rules a place out. A greater leeway frees it.
-
-## Every element stays readable
-
-An element's ink, which is its most visible pixels, never moves, dims or brightens into the
-background, unless you ask for that.
-
-- A pixel's *visibility* is the largest difference, among its three channels, between the level
-  shown and the background's level there.
-- Each `Element` has a `least_visibility`, from 0 to 255. It's 48 unless you give one. With 0, the
-  element may fade away, which spreads the wear best.
-- A sprite pixel's *given* visibility is what it has where you put the element, fully lit. The
-  element's *ink* is those pixels whose given visibility is at least half of the greatest in that
-  element. So soft edges, and a backing that matches the page, needn't stay visible. Nor need a
-  faint caption beside a bright logo, so make that an element of its own.
-- An element is *readable* when each pixel of its ink has at least the least visibility, or its own
-  given visibility if that's smaller. So every element starts readable, and no layout is refused
-  for this.
-
-`rebalance` halves a step of brightness, up or down and perhaps to nothing, until it leaves the
-element readable where it stands. The element then takes the best of the places that are free, in
-reach, on its ground and readable at its new brightness. **A busy background may leave an element
-few places to go,** or none, since one pixel of ink that matches it rules a place out.
 
 ## Changing an element's picture
 
 `guard.set_sprite(index, sprite)` updates a clock or a count while the guard runs. The index is the
-element's position in the list that you gave, from 0. For a 200 x 80 element at 1920 x 1080, the call
-takes about 0.1 ms, or up to 2 ms if the element has to brighten a long way.
+element's position in the list that you gave, from 0.
 
 ```stet
 import kiosk/burnguard { Color, Element, Guard, Picture, Point, Rect, Sprite }
@@ -269,18 +357,14 @@ fn main() {
 }
 ```
 
-That prints `redraw 200 x 80`.
+That prints `redraw 200 x 80`. From then on, the element is treated as though it had been given with
+the new sprite. It brightens as far as it has to, to be readable, and no policy's step limits that.
 
-- The element keeps its position, name and limits. From then on, it's treated as though it had been
-  given with the new sprite. The other elements, the frames and the totals don't change.
-- A new sprite never dims its element. If it wouldn't be readable, the element brightens to the
-  lowest whole percentage at which it is. No policy's step limits that.
-- Outside a session, the new sprite shows at once. In a session `places()` has any new brightness at
-  once, but the screen stays as it is, and the latest sprite appears at `end_session`. So send the
-  whole screen then, even if you drew nothing.
-- The call returns the element's rectangle, or none if no pixel of the screen changed.
+Outside a session, the new sprite shows at once. In a session `places()` has any new brightness at
+once, but the screen stays as it is, and the latest sprite appears at `end_session`. So send the
+whole screen then, even if you drew nothing.
 
-It fails with a `SpriteError`, and changes nothing, in these cases:
+The call fails with a `SpriteError`, and changes nothing, in these cases:
 
 | Case | Why |
 |-|-|
@@ -302,115 +386,58 @@ is then never refused. Nor is it with a `least_visibility` of 0, though it may t
 So one that's clear at every rebalance never moves or dims. Only a sprite whose every opacity is 0
 counts as clear, and not one that's painted in the page's color.
 
-## Limits
+## Time and memory
 
-- Places are compared on rounded wear. So after a year, an element may move to one that's more worn,
-  by up to about four frames of white for each subpixel. The totals stay exact.
-- To decide whether it dims, an element's wear is compared only with the pixels just outside its
-  area. So bright lettering whose area is a whole dark button on a bright page doesn't dim. It does
-  if its area is a pixel smaller on each side.
-- A forecast extends each subpixel's mean rate since the display was new, even after the graphics
-  change. So just after `set_sprite`, `resume` or `restore` with a new logo, it deepens the old
-  logo's ghost, and shows none for the new one.
+These times are for 1920 x 1080 on one server core, and can be half as long again on a busy machine.
+They're from bench/, where graphics cover a quarter of the screen, and from test/full_hd.stet.
 
-## The demo
+| Call | Time |
+|-|-|
+| `advance` | a few ns, where counting each subpixel would take 5 ms a frame |
+| `rebalance` | 25 ms, and up to a tenth more to keep the elements readable |
+| `set_sprite`, at 200 x 80 | 0.1 ms, or up to 2 ms if the element has to brighten a long way |
+| `draw`, of a whole screen | 0.5 to 3 ms |
+| `ghost` | 20 ms |
+| `history` | 10 ms |
 
-    stet build demo/main.stet -o tmp/demo
-    tmp/demo tmp/pictures
+| The wear | Bytes | `save` | `restore` |
+|-|-|-|-|
+| Equal, except for 640 x 324 of noise | 5,366,314 | 35 ms | 20 ms |
+| The same, with that tenth in 16 full-height stripes | 5,778,039 | 20 ms | 15 ms |
+| Different for any two neighbors, with four elements | 51,840,063 | 45 ms | 30 ms, or 50 ms from two saves |
 
-In about ten seconds, it simulates a year at a locker with and without rebalancing. It saves the
-welcome screen and both ghost images as PPM files.
+A Guard holds 30 bytes for each pixel of the screen, and about 7 for each pixel of its sprites.
+Besides a save's own bytes, saving and restoring each need up to about 50 bytes a pixel as they run.
 
-## What's proved
+## The byte layout of a save
 
-These hold for any screen and any elements, after any calls. The claims are in
-burnguard.stet and src/, and proved.stet restates the main ones a pixel at a time. An element's
-sprite here is the latest one that was accepted.
+Numbers are unsigned and big-endian, except that a *varint* is LEB128: seven bits in each byte,
+lowest first, with the top bit set if another byte follows.
 
-**Wear**
-- `wear_at` and `history` give exactly what counting every frame of `screen()` would, and no total
-  overflows.
-- `advance` counts all of its frames, or fails and counts none if the count would pass its limit.
-  That the limit is 74,000 years, at 60 frames a second, is only tested.
-- `resume` never refuses a Guard's own history for a screen of that size, and keeps its totals.
-- The totals are stored in tiles. A call rewrites a tile's totals only if it changes a pixel there.
+| Bytes | Field |
+|-|-|
+| 8 | `BURNSAVE`, in ASCII |
+| 8 | The length of the whole save |
+| 2 | The version, which is 1 |
+| 2, 2 | The screen's width and height |
+| 8 | The count of frames |
+| varint | The count of elements |
+| varint, n, 2, 2, 1 | For each element: its name's length n, its name in UTF-8, x, y and its brightness in percent |
+| 1, 8, 8, 8 | For each run of equally worn pixels: its length less one, and their red, green and blue totals |
+| 8 | The CRC-64/XZ of all the bytes before it |
 
-**The welcome screen**
-- No two elements share a pixel. Each stays on the screen, inside the area that it was given, and
-  at or above its minimum brightness. `new` accepts exactly the layouts that start that way.
-- Outside a session, `screen()` is exactly the given background with each sprite blended over it,
-  where and as bright as `places()` reports. So no solid pixel is hidden, or below its minimum.
-- Every element is [readable](#every-element-stays-readable). That protects only its ink, and only
-  as far as the ink would stand out where you first put the element. So a faint part of a sprite can
-  still vanish, and so can a new sprite that matches the background at that first place.
-- Every element is [on its ground](#every-element-stays-on-its-ground). So one that's given on a
-  plain color never covers a pixel that differs from that color, in any channel, by more than its
-  leeway.
-- Only `rebalance` moves or dims an element. It reports every pixel that it changes, and keeps
-  within the policy's steps. Only it and `set_sprite` brighten one.
-- `rebalance` leaves a wholly clear element exactly as it is, in position and brightness.
-- Outside a session, `rebalance` gives each element in turn the best of the places that are free, in
-  reach, on its ground and readable at its new brightness. It moves only if that's better than
-  staying. The best place has the lowest sum, over its subpixels, of the glow that the element adds
-  times the wear that's already there, [rounded](#limits).
+The runs cover the screen exactly, left to right and then top to bottom, and go on from one row to
+the next. Each is as long as it can be, up to 256 pixels. Later versions will keep the first three
+fields and the last. The checksum catches accidents, and not forgery.
 
-**Sessions**
-- No call moves or dims an element during a session, and `rebalance` then changes nothing at all.
-- Only `begin_session` begins a session, and only `end_session` ends one. In between, only `draw`
-  changes the screen. It accepts any picture that fits, and changes just the pixels under it to that
-  picture's.
+## Working on the package
 
-**New sprites**
-- `set_sprite` succeeds exactly when the element exists, and the sprite is of its size and would be
-  readable where it stands, at some brightness from its present one up to 100. The element takes the
-  lowest of those. If the call fails, the Guard is exactly as it was.
-- A sprite of the right size is never refused if the element's whole area is one plain color, if its
-  `least_visibility` is 0, or if it's where you gave it.
-- `set_sprite` replaces just that element's sprite, and no other call changes a sprite. It changes
-  no position, name, limit or total, nor the count of frames or another element's brightness.
-- It returns none exactly when no pixel of the screen changed. Otherwise it returns the element's
-  rectangle, and no pixel outside that changed.
+burnguard.stet has the public calls and their claims, and src/ has the workings. A Guard is a
+`Ledger`, which counts the wear, and a `Welcome`, which holds the background, the layout and a
+`Figure` for each element. A new rule about where an element may show goes in `can_show_at`, whose
+spec is in src/element.stet and whose code is in src/figure.stet.
 
-**Saves**
-- A Guard's own save is always usable. Restoring it with the same background and elements gives the
-  same frames, totals, places and welcome screen, and every element carries on.
-- A save that's cut short, has bytes added at its end, or has any one byte changed is never used.
-- Whatever the bytes, `restore` ends without a panic, and any Guard that it gives is outside a
-  session and keeps every rule here.
-- `restore` fails only if `new` would refuse the layout, or no save is usable. It uses the earliest
-  usable save with the most frames, and keeps that one's frames and totals exactly.
-- An element that's reported to carry on has the position and brightness of a saved element with
-  the same name, brightened to its minimum if need be. Any other is where it's given, fully lit.
-- A save's totals take at most 25 bytes a pixel.
-
-**Panics**
-- No call panics, unless memory runs out or an argument fails one of the checks below.
-
-The proofs stop at `screen()`. They can't know that you send it to the display, count the right
-number of frames, or begin a session when a customer arrives. They say nothing of time or memory.
-
-## What's only tested
-
-- When `rebalance` dims or brightens an element, by how much, and how ties between places are broken.
-  Random runs compare each choice of brightness and position with a plain search.
-- That dimming never adds to an element's contrast with the background that it covers.
-- The ghost image, against its formula in double precision.
-- That many small moves add up to more even wear and a fainter ghost, in a few examples.
-- That a restored Guard answers later calls just as the saved one would. Random runs and a year of
-  nightly restarts compare the two.
-- Which elements carry on when the graphics have changed, and how those that share a name then pair
-  off.
-- That a save of an unknown version is unusable, and the reasons that `restore` gives.
-- The byte layout, that the same contents give the same bytes, and the sizes and times above.
-- That a save that's half written over another is refused. That rests on a 64-bit checksum.
-- The three examples above, which test/readme.sh runs. It tries the restart example on every pair of
-  good, torn, unreadable and missing files.
-- The defaults of `Element`, `Policy` and `Forecast`, which case of an error is given, and making a
-  `Picture`.
-
-## What's checked at run time
-
-A number outside its type is a panic, such as a negative count of frames, or a coordinate that's
-negative or over 65,535. So an area may hang off the screen's right or bottom, but not its left or
-top. Breaking a `require` of `Picture` or `Rect` is a panic too, such as asking for a row or a part
-that isn't wholly inside the picture.
+The files in src/ that end in `_spec` state rules plainly for the proofs, and tests/models/ has the
+slow models that tests compare with. Keep both apart from the code that they check. Tests share the
+helpers in src/samples.tests and tests/helpers.tests. To check a change, run
+`stet prove --thorough` and then `stet test --thorough --scripts`.
