@@ -105,7 +105,8 @@ latest one that was accepted. [The calls](#the-calls) are listed below.
   at or above its minimum brightness. `new` accepts exactly the layouts that start that way.
 - Outside a session, `screen()` is exactly the given background with each sprite blended over it,
   where and as bright as `places()` reports. So no solid pixel is hidden, or below its minimum.
-- Every element is readable. That protects only its ink, as [the warnings](#what-to-watch-for) say.
+- Every element is readable. That protects only its ink, and only as far as the ink would stand out
+  where you first put the element. [Some things can still vanish](#what-to-watch-for).
 - Every element is on its ground. So one that's given on a plain color never covers a pixel that
   differs from that color, in any channel, by more than its leeway.
 - Only `rebalance` moves or dims an element. It reports every pixel that it changes, and keeps
@@ -153,7 +154,7 @@ number of frames, or begin a session when a customer arrives. They say nothing o
 
 ## What's only tested
 
-Tests check the following, and no proof does.
+Tests check each of these things, and no proof does:
 
 - When `rebalance` dims or brightens an element, by how much, and how ties between places are broken.
   Random runs compare each choice of brightness and position with a plain search.
@@ -165,12 +166,13 @@ Tests check the following, and no proof does.
 - Which elements carry on when the graphics have changed, and how those that share a name then pair
   off.
 - That a save of an unknown version is unusable, and the reasons that `restore` gives.
-- The byte layout, that the same contents give the same bytes, and the sizes and times below.
+- The byte layout, that the same contents give the same bytes, a save's size and speed, and the
+  speed of `set_sprite`. The exact sizes and times below were measured by hand.
 - That a save that's half written over another is refused. That rests on a 64-bit checksum.
 - The three examples on this page, which test/readme.sh runs. It tries the restart example on every
   pair of good, torn, unreadable and missing files.
-- The defaults of `Element`, `Policy` and `Forecast`, which case of an error is given and its words,
-  and making a `Picture`.
+- The defaults of `Element`, `Policy` and `Forecast`, which case of an error is given and the words
+  of some, and making a `Picture`.
 
 ## What's checked at run time
 
@@ -206,18 +208,18 @@ that isn't wholly inside the picture.
 
 ## The calls
 
-| Call | What it does |
-|-|-|
-| `Guard.new(background, elements)` | It draws the welcome screen, or fails if an element starts off the screen, outside its area or on another. |
-| `advance(frames)` | It counts frames, and touches no pixels. |
-| `rebalance(policy)` | It moves and dims the elements a little, and returns the parts that it redrew. |
-| `set_sprite(index, sprite)` | It gives one element a new sprite, and returns the part to redraw, if any. |
-| `begin_session()`, `end_session()` | They hold the elements still, and then bring the welcome screen back. |
-| `draw(picture, at)` | It shows your own picture during a session. |
-| `screen()`, `places()`, `frames()`, `wear_at(x, y)` | They read the state. |
-| `ghost(forecast)` | It renders the expected ghost, today or some frames ahead. |
-| `save()`, `Guard.restore(background, elements, saves)` | They carry the totals and the elements across a power cut, as bytes. |
-| `history()`, `Guard.resume(background, elements, history)` | They carry just the totals across a restart, as plain data for you to save. |
+| Call | What it does | [Time](#time-and-memory) |
+|-|-|-|
+| `Guard.new(background, elements)` | It draws the welcome screen, or fails if an element starts off the screen, outside its area or on another. | |
+| `advance(frames)` | It counts frames, and touches no pixels. | a few ns |
+| `rebalance(policy)` | It moves and dims the elements a little, and returns the parts that it redrew. | 25 ms |
+| `set_sprite(index, sprite)` | It gives one element a new sprite, and returns the part to redraw, if any. | 0.1 ms for 200 x 80 |
+| `begin_session()`, `end_session()` | They hold the elements still, and then bring the welcome screen back. | |
+| `draw(picture, at)` | It shows your own picture during a session. | 0.5 to 3 ms |
+| `screen()`, `places()`, `frames()`, `wear_at(x, y)` | They read the state. | |
+| `ghost(forecast)` | It renders the expected ghost, today or some frames ahead. | 20 ms |
+| `save()`, `Guard.restore(background, elements, saves)` | They carry the totals and the elements across a power cut, as bytes. | see below |
+| `history()`, `Guard.resume(background, elements, history)` | They carry just the totals across a restart, as plain data for you to save. | 10 ms for `history` |
 
 `rebalance` halves a step of brightness, up or down and perhaps to nothing, until it leaves the
 element readable where it stands. The element then takes the best place at that new brightness.
@@ -388,17 +390,10 @@ counts as clear, and not one that's painted in the page's color.
 
 ## Time and memory
 
-These times are for 1920 x 1080 on one server core, and can be half as long again on a busy machine.
-They're from bench/, where graphics cover a quarter of the screen, and from test/full_hd.stet.
-
-| Call | Time |
-|-|-|
-| `advance` | a few ns, where counting each subpixel would take 5 ms a frame |
-| `rebalance` | 25 ms, and up to a tenth more to keep the elements readable |
-| `set_sprite`, at 200 x 80 | 0.1 ms, or up to 2 ms if the element has to brighten a long way |
-| `draw`, of a whole screen | 0.5 to 3 ms |
-| `ghost` | 20 ms |
-| `history` | 10 ms |
+This page's times are for 1920 x 1080 on one server core, and are longer on a busy machine. They're
+from test/full_hd.stet and bench/, whose graphics cover a quarter of the screen. Counting every
+frame would take 5 ms a frame there. Keeping the elements readable adds up to a tenth to a
+`rebalance`, and a `set_sprite` of 200 x 80 takes up to 2 ms if it has to brighten a long way.
 
 | The wear | Bytes | `save` | `restore` |
 |-|-|-|-|
